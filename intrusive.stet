@@ -3,15 +3,19 @@
 
 pub module
 
+part linking, reading
+
+import ./chains { Chain, Fields, Side, backward, forward, opposite }
 import ./layout { plan }
+import ./lists
 import ./packed
-import ./slots { Slot, Slots }
+import ./slots { Slot, Slots, nil }
 
 pub trait Layout = layout.Layout
 pub trait Packed = packed.Packed
 pub type Kind = layout.Kind
 
-pub type Pool<L: Layout> { slots: Slots }
+pub type Pool<L: Layout> { slots: Slots, chains: List<Chain> }
 
 // Refers to a record. After the record is removed its id finds nothing, until the same slot has
 // been reused 2^31 times. Use an id only with the pool that it came from. A record may hold one.
@@ -21,11 +25,27 @@ Id is Equal
 pub Id<L> is Packed {}
 
 // Why a call was refused. A refused call changes nothing.
-pub type Refusal<L> = full
+// - `full`: the pool is at its capacity.
+// - `removed`: the id's record is gone.
+// - `already_in(c)`, `not_in(c)`: the record is in c, or has to be and isn't.
+// - `excluded_by(c)`: the record is in c, which is exclusive with the one that it was to join.
+// - `no_such_group(c, n)`: the record's group is n, and c doesn't have that list.
+// - `bad_neighbor`: the position names a record that isn't another member of the same list.
+pub type Refusal<L> =
+  | full
+  | removed
+  | already_in(L)
+  | not_in(L)
+  | excluded_by(L)
+  | no_such_group(L, Int)
+  | bad_neighbor
 
 // Allocates room for all the records at once.
 pub fn Pool.new(capacity: u32) -> Pool<L> {
-  Pool { slots: Slots.new(capacity, L.count, plan<L>.link_count, L.Record.size) }
+  Pool {
+    slots: Slots.new(capacity, L.count, plan<L>.link_count, L.Record.size),
+    chains: List.filled(plan<L>.chain_count, Chain {}),
+  }
 }
 
 pub fn Pool.capacity(self) -> u32 { @slots.capacity }
@@ -48,20 +68,41 @@ pub inline fn Pool.get(self, id: Id<L>) -> L.Record? {
   if @has(id) { @record(id.slot) } else { none }
 }
 
-pub fn Pool.add(edit self, record: L.Record) -> Id<L> fails Refusal<L> {
+// Adds a record, and has it join each of these collections. If one refuses it, it isn't added.
+pub inline fn Pool.add(edit self, record: L.Record, collections: [L] = []) -> Id<L>
+    fails Refusal<L> {
   if @slots.is_full() { fail :full }
-  @id_of(@slots.fill(record))
+  for i, collection in collections {
+    for earlier in collections[..i] {
+      if earlier == collection { fail :already_in(collection) }
+      if plan<L>.placements[collection.number()].rivals.has(earlier.number()) {
+        fail :excluded_by(earlier)
+      }
+    }
+
+    @check_admits(collection, record)
+  }
+
+  slot = @slots.fill(record)
+  for collection in collections { @link(slot, record, collection, :back) }
+  @id_of(slot)
 }
 
-// Returns the record, or none if it had already been removed.
+// Takes a record out of every collection and out of the pool. Returns it, or none if it had already
+// been removed.
 pub fn Pool.remove(edit self, id: Id<L>) -> L.Record? {
   record = try @get(id)
+  for number in 0..L.count {
+    collection = L.with_number(number)
+    if @is_linked(id.slot, collection) { @unlink(id.slot, record, collection) }
+  }
+
   @slots.vacate(id.slot)
   record
 }
 
 // Goes through the ids of all the records, in no particular order.
-pub fn Pool.ids(self) -> Ids<L> { Ids { pool: self, last_seen: slots.nil } }
+pub fn Pool.ids(self) -> Ids<L> { Ids { pool: self, last_seen: nil } }
 
 pub type Ids<L: Layout> { pool: read Pool<L>, last_seen: Slot }
 

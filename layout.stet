@@ -8,7 +8,7 @@ import ./packed { Packed }
 // - `lists(n)`: n such lists, such as one for each owner. A record's `group` says which it goes in.
 // - `tree`: sorted by `key`. Records with equal keys stay in the order that they got them.
 // - `unique_tree`: a tree that refuses a key that it already has.
-pub type Kind = list | lists(Size) | tree | unique_tree
+pub type Kind = list | lists(u32) | tree | unique_tree
 
 pub fn Kind.is_tree(self) -> Bool { self is :tree | :unique_tree }
 
@@ -67,10 +67,12 @@ pub data Placement {
   links: Span,
   // The numbers of the collections that were declared exclusive with this one.
   rivals: List<Int>,
+  // Where its lists or its tree are, among all of the pool's.
+  first_chain: Size,
 }
 
 // `placements` has an item for each collection, by its number.
-pub data Plan { placements: List<Placement>, link_count: Size }
+pub data Plan { placements: List<Placement>, link_count: Size, chain_count: Size }
 
 pub const plan<L: Layout>: Plan = make_plan(
   List.filled_by(L.count, number => L.with_number(number).kind()),
@@ -85,9 +87,15 @@ fn make_plan(kinds: [Kind], exclusive: [List<Int>]) -> Plan {
       kind: kinds[i],
       links: spans[i],
       rivals: rivals[i],
+      first_chain: kinds[..i].sum(chains_needed),
     }),
     link_count: spans.map(span => span.end).max() else panic("a variant has at least one case"),
+    chain_count: kinds.sum(chains_needed),
   }
+}
+
+fn chains_needed(kind: Kind) -> Int {
+  if kind is :lists(count) { count } else { 1 }
 }
 
 fn rivals_of(number: Int, count: Size, exclusive: [List<Int>]) -> List<Int> {

@@ -26,3 +26,8 @@ pub Jobs is Layout {
 
   fn group(self, job: Job) -> Int { job.owner }
 }
+
+// The numbers of a collection's jobs, in order.
+pub fn numbers(pool: Pool<Jobs>, collection: Jobs, group: Int? = none) -> List<Int> {
+  pool.members(collection, group).map(((_, job)) => job.number)
+}

@@ -1,0 +1,103 @@
+// Joining and leaving collections. Each call makes all of its checks before it changes anything.
+//
+// Most of these are inline so that a collection that the caller names folds into constants.
+
+part of intrusive
+
+// Where a record goes in a list.
+pub type Position<L> = back | front | before(Id<L>) | after(Id<L>)
+
+pub inline fn Pool.is_in(self, id: Id<L>, collection: L) -> Bool {
+  @has(id) and @is_linked(id.slot, collection)
+}
+
+// Puts a record in a collection.
+pub inline fn Pool.join(edit self, id: Id<L>, collection: L, at: Position<L> = :back)
+    fails Refusal<L> {
+  record = @get(id) else fail :removed
+  @check_join(id, record, collection, at, leaving: none)
+  @link(id.slot, record, collection, at)
+}
+
+// Leaves one collection and joins another, or does neither. They may be exclusive, or the same.
+pub inline fn Pool.move(edit self, id: Id<L>, from: L, to: L, at: Position<L> = :back)
+    fails Refusal<L> {
+  record = @get(id) else fail :removed
+  if not @is_linked(id.slot, from) { fail :not_in(from) }
+  @check_join(id, record, to, at, leaving: from)
+  @unlink(id.slot, record, from)
+  @link(id.slot, record, to, at)
+}
+
+// Takes a record out of one collection, but not out of the pool. Returns whether it was in it.
+pub inline fn Pool.leave(edit self, id: Id<L>, collection: L) -> ignorable Bool {
+  if not @is_in(id, collection) { return false }
+  @unlink(id.slot, @record(id.slot), collection)
+  true
+}
+
+inline fn Pool.check_join(
+  self,
+  id: Id<L>,
+  record: L.Record,
+  collection: L,
+  at: Position<L>,
+  leaving: L?,
+) fails Refusal<L> {
+  if leaving != collection {
+    if @is_linked(id.slot, collection) { fail :already_in(collection) }
+    for number in plan<L>.placements[collection.number()].rivals {
+      rival = L.with_number(number)
+      if leaving != rival and @is_linked(id.slot, rival) { fail :excluded_by(rival) }
+    }
+
+    @check_admits(collection, record)
+  }
+
+  if at is :before(neighbor) | :after(neighbor) {
+    if neighbor == id or not @is_in(neighbor, collection) { fail :bad_neighbor }
+    if chain_for(collection, @record(neighbor.slot)) != chain_for(collection, record) {
+      fail :bad_neighbor
+    }
+  }
+}
+
+// Checks that a collection has a place for a record with these values.
+inline fn Pool.check_admits(self, collection: L, record: L.Record) fails Refusal<L> {
+  if collection.kind() is :lists(count) {
+    group = collection.group(record)
+    if not 0 <= group < count { fail :no_such_group(collection, group) }
+  }
+}
+
+inline fn Pool.is_linked(self, slot: Slot, collection: L) -> Bool {
+  @slots.state(slot, collection.number()) != 0
+}
+
+inline fn Pool.link(edit self, slot: Slot, record: L.Record, collection: L, at: Position<L>) {
+  fields = fields_of(collection)
+  chain = chain_for(collection, record)
+  (previous, next) = match at {
+    :back => (@chains[chain].ends[forward], nil)
+    :front => (nil, @chains[chain].ends[backward])
+    :before(id) => (lists.neighbor(@slots, fields, id.slot, backward), id.slot)
+    :after(id) => (id.slot, lists.neighbor(@slots, fields, id.slot, forward))
+  }
+
+  lists.insert(edit @slots, edit @chains[chain], fields, slot, previous, next)
+}
+
+inline fn Pool.unlink(edit self, slot: Slot, record: L.Record, collection: L) {
+  chain = chain_for(collection, record)
+  lists.remove(edit @slots, edit @chains[chain], fields_of(collection), slot)
+}
+
+inline fn fields_of<L: Layout>(collection: L) -> Fields {
+  Fields { state: collection.number(), links: plan<L>.placements[collection.number()].links.start }
+}
+
+// Which of the pool's chains a record with these values belongs in.
+inline fn chain_for<L: Layout>(collection: L, record: L.Record) -> Int {
+  first = plan<L>.placements[collection.number()].first_chain
+  if collection.kind() is :lists(_) { first + collection.group(record) } else { first }
+}

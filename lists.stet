@@ -1,0 +1,40 @@
+// Doubly linked lists.
+
+import ./chains { Chain, Fields, Side, backward, forward, opposite }
+import ./slots { Slot, Slots, nil }
+
+const linked = 1
+
+pub inline fn neighbor(slots: Slots, fields: Fields, slot: Slot, side: Side) -> Slot {
+  slots.link(slot, fields.links + side)
+}
+
+// Puts a record between two that are adjacent. Either is nil at that end of the list.
+pub inline fn insert(
+  edit slots: Slots,
+  edit list: Chain,
+  fields: Fields,
+  slot: Slot,
+  previous: Slot,
+  next: Slot,
+) {
+  connect(edit slots, edit list, fields, previous, slot)
+  connect(edit slots, edit list, fields, slot, next)
+  slots.set_state(slot, fields.state, linked)
+  list.size += 1
+}
+
+pub inline fn remove(edit slots: Slots, edit list: Chain, fields: Fields, slot: Slot) {
+  previous = neighbor(slots, fields, slot, backward)
+  next = neighbor(slots, fields, slot, forward)
+  connect(edit slots, edit list, fields, previous, next)
+  slots.set_state(slot, fields.state, 0)
+  list.size -= 1
+}
+
+inline fn connect(edit slots: Slots, edit list: Chain, fields: Fields, previous: Slot, next: Slot) {
+  slots.set_link(previous, fields.links + forward, next)
+  slots.set_link(next, fields.links + backward, previous)
+  if previous == nil { list.ends[backward] = next }
+  if next == nil { list.ends[forward] = previous }
+}

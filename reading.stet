@@ -1,0 +1,66 @@
+// Looking at collections. Where a call has a `group`, it's needed for a collection whose kind is
+// `lists(n)`, and has to be left out for any other.
+
+part of intrusive
+
+pub inline fn Pool.count(self, collection: L, group: Int? = none) -> Size {
+  Int(@chains[chain_named(collection, group)].size)
+}
+
+pub inline fn Pool.first(self, collection: L, group: Int? = none) -> Id<L>? {
+  @id_if_any(@chains[chain_named(collection, group)].ends[backward])
+}
+
+pub inline fn Pool.last(self, collection: L, group: Int? = none) -> Id<L>? {
+  @id_if_any(@chains[chain_named(collection, group)].ends[forward])
+}
+
+// Returns none at the end, and for a record that isn't in the collection.
+pub inline fn Pool.next(self, id: Id<L>, collection: L) -> Id<L>? {
+  if @is_in(id, collection) { @id_if_any(@neighbor(id.slot, collection, forward)) } else { none }
+}
+
+// Returns none at the start, and for a record that isn't in the collection.
+pub inline fn Pool.previous(self, id: Id<L>, collection: L) -> Id<L>? {
+  if @is_in(id, collection) { @id_if_any(@neighbor(id.slot, collection, backward)) } else { none }
+}
+
+// Goes through a collection's ids and records in order. The pool can't change meanwhile.
+pub inline fn Pool.members(self, collection: L, group: Int? = none) -> Members<L> {
+  Members {
+    pool: self,
+    collection,
+    upcoming: @chains[chain_named(collection, group)].ends[backward],
+  }
+}
+
+pub type Members<L: Layout> { pool: read Pool<L>, collection: L, upcoming: Slot }
+
+pub Members<L> is Iterator {
+  fn next(edit self) -> (Id<L>, L.Record)? {
+    slot = @upcoming
+    if slot == nil { return none }
+    @upcoming = @pool.neighbor(slot, @collection, forward)
+    (@pool.id_of(slot), @pool.record(slot))
+  }
+}
+
+inline fn Pool.neighbor(self, slot: Slot, collection: L, side: Side) -> Slot {
+  lists.neighbor(@slots, fields_of(collection), slot, side)
+}
+
+inline fn Pool.id_if_any(self, slot: Slot) -> Id<L>? {
+  if slot == nil { none } else { @id_of(slot) }
+}
+
+inline fn chain_named<L: Layout>(collection: L, group: Int?) -> Int {
+  first = plan<L>.placements[collection.number()].first_chain
+  :lists(count) = collection.kind() else {
+    if group is not none { panic("only a collection whose kind is lists(n) has groups") }
+    return first
+  }
+
+  number = group else panic("a collection whose kind is lists(n) needs a group")
+  if not 0 <= number < count { panic("the collection doesn't have this group") }
+  first + number
+}
