@@ -17,3 +17,6 @@ pub data Chain { ends: [Slot; 2] = [nil, nil], root: Slot = nil, size: u32 = 0 }
 
 // Where a collection's state and links are in each slot.
 pub data Fields { state: Offset, links: Offset }
+
+// The place between two adjacent records. Either is nil at that end of the chain.
+pub data Gap { previous: Slot, next: Slot }

@@ -5,7 +5,7 @@ pub module
 
 part linking, reading
 
-import ./chains { Chain, Fields, Side, backward, forward, opposite }
+import ./chains { Chain, Fields, Gap, Side, backward, forward, opposite }
 import ./layout { plan }
 import ./lists
 import ./packed

@@ -84,7 +84,7 @@ inline fn Pool.link(edit self, slot: Slot, record: L.Record, collection: L, at: 
     :after(id) => (id.slot, lists.neighbor(@slots, fields, id.slot, forward))
   }
 
-  lists.insert(edit @slots, edit @chains[chain], fields, slot, previous, next)
+  lists.insert(edit @slots, edit @chains[chain], fields, slot, Gap { previous, next })
 }
 
 inline fn Pool.unlink(edit self, slot: Slot, record: L.Record, collection: L) {

@@ -1,6 +1,6 @@
 // Doubly linked lists.
 
-import ./chains { Chain, Fields, Side, backward, forward, opposite }
+import ./chains { Chain, Fields, Gap, Side, backward, forward }
 import ./slots { Slot, Slots, nil }
 
 const linked = 1
@@ -9,17 +9,9 @@ pub inline fn neighbor(slots: Slots, fields: Fields, slot: Slot, side: Side) -> 
   slots.link(slot, fields.links + side)
 }
 
-// Puts a record between two that are adjacent. Either is nil at that end of the list.
-pub inline fn insert(
-  edit slots: Slots,
-  edit list: Chain,
-  fields: Fields,
-  slot: Slot,
-  previous: Slot,
-  next: Slot,
-) {
-  connect(edit slots, edit list, fields, previous, slot)
-  connect(edit slots, edit list, fields, slot, next)
+pub inline fn insert(edit slots: Slots, edit list: Chain, fields: Fields, slot: Slot, gap: Gap) {
+  connect(edit slots, edit list, fields, gap.previous, slot)
+  connect(edit slots, edit list, fields, slot, gap.next)
   slots.set_state(slot, fields.state, linked)
   list.size += 1
 }
