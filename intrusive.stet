@@ -10,6 +10,7 @@ import ./layout { plan }
 import ./lists
 import ./packed
 import ./slots { Slot, Slots, nil }
+import ./trees
 
 pub trait Layout = layout.Layout
 pub trait Packed = packed.Packed
@@ -29,6 +30,7 @@ pub Id<L> is Packed {}
 // - `removed`: the id's record is gone.
 // - `already_in(c)`, `not_in(c)`: the record is in c, or has to be and isn't.
 // - `excluded_by(c)`: the record is in c, which is exclusive with the one that it was to join.
+// - `duplicate_key(c, id)`: c is a unique tree, and that record already has the key.
 // - `no_such_group(c, n)`: the record's group is n, and c doesn't have that list.
 // - `bad_neighbor`: the position names a record that isn't another member of the same list.
 pub type Refusal<L> =
@@ -37,6 +39,7 @@ pub type Refusal<L> =
   | already_in(L)
   | not_in(L)
   | excluded_by(L)
+  | duplicate_key(L, Id<L>)
   | no_such_group(L, Int)
   | bad_neighbor
 

@@ -4,7 +4,7 @@
 
 part of intrusive
 
-// Where a record goes in a list.
+// Where a record goes in a list. A tree goes by the key, so leave the position out for one.
 pub type Position<L> = back | front | before(Id<L>) | after(Id<L>)
 
 pub inline fn Pool.is_in(self, id: Id<L>, collection: L) -> Bool {
@@ -44,6 +44,7 @@ inline fn Pool.check_join(
   at: Position<L>,
   leaving: L?,
 ) fails Refusal<L> {
+  if collection.kind().is_tree() and at is not :back { panic("a tree can't be given a position") }
   if leaving != collection {
     if @is_linked(id.slot, collection) { fail :already_in(collection) }
     for number in plan<L>.placements[collection.number()].rivals {
@@ -64,9 +65,15 @@ inline fn Pool.check_join(
 
 // Checks that a collection has a place for a record with these values.
 inline fn Pool.check_admits(self, collection: L, record: L.Record) fails Refusal<L> {
-  if collection.kind() is :lists(count) {
-    group = collection.group(record)
-    if not 0 <= group < count { fail :no_such_group(collection, group) }
+  match collection.kind() {
+    :list | :tree => {}
+    :lists(count) => {
+      group = collection.group(record)
+      if not 0 <= group < count { fail :no_such_group(collection, group) }
+    }
+    :unique_tree => if @find(collection, collection.key(record)) is some(holder) {
+      fail :duplicate_key(collection, holder)
+    }
   }
 }
 
@@ -77,6 +84,16 @@ inline fn Pool.is_linked(self, slot: Slot, collection: L) -> Bool {
 inline fn Pool.link(edit self, slot: Slot, record: L.Record, collection: L, at: Position<L>) {
   fields = fields_of(collection)
   chain = chain_for(collection, record)
+  if collection.kind().is_tree() {
+    gap = @gap_after(collection, collection.key(record))
+    trees.insert(edit @slots, edit @chains[chain], fields, slot, gap)
+  } else {
+    gap = @gap_at(fields, chain, at)
+    lists.insert(edit @slots, edit @chains[chain], fields, slot, gap)
+  }
+}
+
+inline fn Pool.gap_at(self, fields: Fields, chain: Int, at: Position<L>) -> Gap {
   (previous, next) = match at {
     :back => (@chains[chain].ends[forward], nil)
     :front => (nil, @chains[chain].ends[backward])
@@ -84,12 +101,16 @@ inline fn Pool.link(edit self, slot: Slot, record: L.Record, collection: L, at: 
     :after(id) => (id.slot, lists.neighbor(@slots, fields, id.slot, forward))
   }
 
-  lists.insert(edit @slots, edit @chains[chain], fields, slot, Gap { previous, next })
+  Gap { previous, next }
 }
 
 inline fn Pool.unlink(edit self, slot: Slot, record: L.Record, collection: L) {
   chain = chain_for(collection, record)
-  lists.remove(edit @slots, edit @chains[chain], fields_of(collection), slot)
+  if collection.kind().is_tree() {
+    trees.remove(edit @slots, edit @chains[chain], fields_of(collection), slot)
+  } else {
+    lists.remove(edit @slots, edit @chains[chain], fields_of(collection), slot)
+  }
 }
 
 inline fn fields_of<L: Layout>(collection: L) -> Fields {

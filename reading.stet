@@ -25,6 +25,20 @@ pub inline fn Pool.previous(self, id: Id<L>, collection: L) -> Id<L>? {
   if @is_in(id, collection) { @id_if_any(@neighbor(id.slot, collection, backward)) } else { none }
 }
 
+// Returns the first record that has this key.
+pub inline fn Pool.find(self, tree: L, key: L.Key) -> Id<L>? {
+  slot = @gap_before(tree, key).next
+  if slot != nil and tree.key(@record(slot)) == key { @id_of(slot) } else { none }
+}
+
+pub inline fn Pool.first_at_least(self, tree: L, key: L.Key) -> Id<L>? {
+  @id_if_any(@gap_before(tree, key).next)
+}
+
+pub inline fn Pool.last_at_most(self, tree: L, key: L.Key) -> Id<L>? {
+  @id_if_any(@gap_after(tree, key).previous)
+}
+
 // Goes through a collection's ids and records in order. The pool can't change meanwhile.
 pub inline fn Pool.members(self, collection: L, group: Int? = none) -> Members<L> {
   Members {
@@ -46,7 +60,27 @@ pub Members<L> is Iterator {
 }
 
 inline fn Pool.neighbor(self, slot: Slot, collection: L, side: Side) -> Slot {
-  lists.neighbor(@slots, fields_of(collection), slot, side)
+  if collection.kind().is_tree() {
+    trees.neighbor(@slots, fields_of(collection), slot, side)
+  } else {
+    lists.neighbor(@slots, fields_of(collection), slot, side)
+  }
+}
+
+// The place just before any records that have this key.
+inline fn Pool.gap_before(self, tree: L, key: L.Key) -> Gap {
+  @find_gap(tree, other => other < key)
+}
+
+// The place just after any records that have this key.
+inline fn Pool.gap_after(self, tree: L, key: L.Key) -> Gap {
+  @find_gap(tree, other => other <= key)
+}
+
+inline fn Pool.find_gap(self, tree: L, is_before: fn(L.Key) -> Bool) -> Gap {
+  if not tree.kind().is_tree() { panic("only a tree can be searched by key") }
+  chain = @chains[chain_named(tree, none)]
+  trees.find_gap(@slots, chain, fields_of(tree), slot => is_before(tree.key(@record(slot))))
 }
 
 inline fn Pool.id_if_any(self, slot: Slot) -> Id<L>? {
