@@ -3,7 +3,7 @@
 
 pub module
 
-part linking, reading
+part linking, reading, updating
 
 import ./chains { Chain, Fields, Gap, Side, backward, forward, opposite }
 import ./layout { plan }
