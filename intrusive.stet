@@ -3,7 +3,7 @@
 
 pub module
 
-part linking, reading, updating
+part cursors, linking, reading, updating
 
 import ./chains { Chain, Fields, Gap, Side, backward, forward, opposite }
 import ./layout { plan }
@@ -16,7 +16,8 @@ pub trait Layout = layout.Layout
 pub trait Packed = packed.Packed
 pub type Kind = layout.Kind
 
-pub type Pool<L: Layout> { slots: Slots, chains: List<Chain> }
+// `marks` has the place of each open cursor. It's empty when there are none.
+pub type Pool<L: Layout> { slots: Slots, chains: List<Chain>, marks: List<Mark<L>?> = [] }
 
 // Refers to a record. After the record is removed its id finds nothing, until the same slot has
 // been reused 2^31 times. Use an id only with the pool that it came from. A record may hold one.

@@ -91,6 +91,8 @@ inline fn Pool.link(edit self, slot: Slot, record: L.Record, collection: L, at: 
     gap = @gap_at(fields, chain, at)
     lists.insert(edit @slots, edit @chains[chain], fields, slot, gap)
   }
+
+  if not @marks.is_empty() { @move_cursors_past(slot, record, collection, at) }
 }
 
 inline fn Pool.gap_at(self, fields: Fields, chain: Int, at: Position<L>) -> Gap {
@@ -105,6 +107,7 @@ inline fn Pool.gap_at(self, fields: Fields, chain: Int, at: Position<L>) -> Gap 
 }
 
 inline fn Pool.unlink(edit self, slot: Slot, record: L.Record, collection: L) {
+  if not @marks.is_empty() { @move_cursors_off(slot, record, collection) }
   chain = chain_for(collection, record)
   if collection.kind().is_tree() {
     trees.remove(edit @slots, edit @chains[chain], fields_of(collection), slot)

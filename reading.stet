@@ -39,7 +39,7 @@ pub inline fn Pool.last_at_most(self, tree: L, key: L.Key) -> Id<L>? {
   @id_if_any(@gap_after(tree, key).previous)
 }
 
-// Goes through a collection's ids and records in order. The pool can't change meanwhile.
+// Goes through a collection's ids and records in order. To change the pool meanwhile, use `walk`.
 pub inline fn Pool.members(self, collection: L, group: Int? = none) -> Members<L> {
   Members {
     pool: self,

@@ -1,0 +1,129 @@
+// Cursors, which keep their place in a collection while the pool changes.
+//
+// When a cursor's record leaves, or is moved, the cursor stays where it was, as if an invisible
+// record were still there. Records may then come and go on either side of it. The pool keeps the
+// place of each open cursor, and corrects it at each change to that list or tree.
+
+part of intrusive
+
+// Use it only with the pool that opened it. Each open cursor makes the pool's changes a little
+// slower, so close it when you're done, or use `walk`.
+pub unique type Cursor<L> { index: Size }
+
+type Mark<L: Layout> { collection: L, chain: Int, place: Place<L.Key> }
+
+// `vacated` is where a record used to be: just after that slot, or at the start if it's nil. In a
+// tree it has the key that the record had, to tell which side a new record belongs on.
+type Place<K> = unstarted | on(Slot) | vacated(previous: Slot, key: K?)
+
+// Opens a cursor whose first step goes to the first record, or to the last if it's backward.
+pub fn Pool.open_cursor(edit self, collection: L, group: Int? = none) -> Cursor<L> {
+  @open(Mark { collection, chain: chain_named(collection, group), place: :unstarted })
+}
+
+// Opens a cursor on a record, or returns none if that isn't in the collection.
+pub fn Pool.open_cursor_at(edit self, id: Id<L>, collection: L) -> Cursor<L>? {
+  if not @is_in(id, collection) { return none }
+  @open(Mark { collection, chain: chain_for(collection, @record(id.slot)), place: :on(id.slot) })
+}
+
+pub fn Pool.close_cursor(edit self, take cursor: Cursor<L>) {
+  @marks[cursor.index] = none
+  while @marks.last() is some(none) { _ = @marks.pop() }
+}
+
+// The cursor's record. It's none before the first step, and after that record has left its place.
+pub fn Pool.current(self, cursor: Cursor<L>) -> Id<L>? {
+  if @mark(cursor).place is :on(slot) { @id_of(slot) } else { none }
+}
+
+// Steps to the next record. If there's none, the cursor stays put, and can find one that's added.
+pub fn Pool.step_forward(edit self, cursor: Cursor<L>) -> Id<L>? { @step(cursor, forward) }
+
+// Steps to the previous record. If there's none, the cursor stays put.
+pub fn Pool.step_backward(edit self, cursor: Cursor<L>) -> Id<L>? { @step(cursor, backward) }
+
+// Visits a collection's records in order, and lets `visit` change the pool in any way. A record
+// that it adds or moves ahead of the walk is visited when the walk gets there, even a second time.
+pub fn Pool.walk<L: Layout, E>(
+  edit self,
+  collection: L,
+  group: Int? = none,
+  visit: fn(edit Pool<L>, Id<L>) fails E,
+) fails E {
+  cursor = @open_cursor(collection, group)
+  while @step_forward(cursor) is some(id) {
+    visit(edit self, id) catch problem {
+      @close_cursor(cursor)
+      fail problem
+    }
+  }
+
+  @close_cursor(cursor)
+}
+
+fn Pool.open(edit self, mark: Mark<L>) -> Cursor<L> {
+  index = @marks.find_where(entry => entry is none) else @marks.size
+  @marks.grow_to(index + 1, none)
+  @marks[index] = mark
+  Cursor { index }
+}
+
+fn Pool.mark(self, cursor: Cursor<L>) -> edit Mark<L> {
+  @marks[cursor.index] else panic("the cursor was opened by another pool")
+}
+
+inline fn Pool.step(edit self, cursor: Cursor<L>, side: Side) -> Id<L>? {
+  mark = @mark(cursor)
+  ends = @chains[mark.chain].ends
+  slot = match mark.place {
+    :unstarted => ends[opposite(side)]
+    :on(slot) => @neighbor(slot, mark.collection, side)
+    :vacated(previous, _) if side == backward => previous
+    :vacated(previous, _) if previous == nil => ends[backward]
+    :vacated(previous, _) => @neighbor(previous, mark.collection, forward)
+  }
+
+  if slot == nil { return none }
+  @mark(cursor).place = :on(slot)
+  @id_of(slot)
+}
+
+// Called just before a record is unlinked from a chain.
+fn Pool.move_cursors_off(edit self, slot: Slot, record: L.Record, collection: L) {
+  chain = chain_for(collection, record)
+  for index in 0..@marks.size {
+    mark = @marks[index] else continue
+    if mark.chain != chain { continue }
+    key = match mark.place {
+      :on(current) if current == slot => key_if_tree(collection, record)
+      :vacated(previous, key) if previous == slot => key
+      else => continue
+    }
+
+    @marks[index] = Mark { ..mark, place: :vacated(@neighbor(slot, collection, backward), key) }
+  }
+}
+
+// Called just after a record is linked. If it went into a gap where a cursor is, this decides which
+// of them comes first.
+fn Pool.move_cursors_past(edit self, slot: Slot, record: L.Record, collection: L, at: Position<L>) {
+  chain = chain_for(collection, record)
+  before_it = @neighbor(slot, collection, backward)
+  for edit entry in @marks {
+    edit mark = entry else continue
+    :vacated(previous, key) = mark.place else continue
+    if mark.chain != chain or previous != before_it { continue }
+    comes_first = if key is some(old_key) {
+      collection.key(record) < old_key
+    } else {
+      at is :front | :after(_)
+    }
+
+    if comes_first { mark.place = :vacated(slot, key) }
+  }
+}
+
+fn key_if_tree<L: Layout>(collection: L, record: L.Record) -> L.Key? {
+  if collection.kind().is_tree() { collection.key(record) } else { none }
+}
