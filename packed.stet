@@ -14,8 +14,12 @@ import type_parts { Array }
 // way through the bytes would put a tree out of order.
 pub trait Packed: Plain reads, builds {
   internal const size: Int
+
   internal store(self, edit bytes: [u8], at: Int) uses nothing
+    require 0 <= at <= bytes.size - Self.size
+
   internal load(bytes: [u8], at: Int) -> Self uses nothing
+    require 0 <= at <= bytes.size - Self.size
 }
 
 const corrupt = "these bytes weren't written by Packed.store"
