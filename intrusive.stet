@@ -44,6 +44,21 @@ pub type Refusal<L> =
   | no_such_group(L, Int)
   | bad_neighbor
 
+pub Refusal<L: Layout> is Shown {
+  fn text(self) -> LogLine {
+    match self {
+      :full => "the pool is full"
+      :removed => "the record has been removed"
+      :already_in(c) => "the record is already in {c.label()}"
+      :not_in(c) => "the record isn't in {c.label()}"
+      :excluded_by(c) => "the record is in {c.label()}, and can't be in both collections"
+      :duplicate_key(c, _) => "another record in {c.label()} has that key"
+      :no_such_group(c, group) => "{c.label()} has no group {group}"
+      :bad_neighbor => "the position isn't beside another member of the same list"
+    }
+  }
+}
+
 // Allocates room for all the records at once.
 pub fn Pool.new(capacity: u32) -> Pool<L> {
   Pool {

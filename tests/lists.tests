@@ -1,4 +1,4 @@
-import intrusive { Pool }
+import intrusive { Pool, Refusal }
 import ./jobs { Job, Jobs, numbers, owner_count }
 
 test "a record can join a list at either end, or beside another" {
@@ -67,4 +67,8 @@ test "a neighbor has to be another member of the same list" {
   neighbor = each(id, outsider, of_another_owner, gone)
   expect pool.move(id, :owned, :owned, :after(neighbor)) fails :bad_neighbor
   expect pool == before
+}
+
+test "a refusal names its collection" {
+  expect "{Refusal<Jobs>.no_such_group(:owned, 7)}" == `"owned" has no group 7`
 }
