@@ -5,11 +5,11 @@ pub module
 
 part cursors, linking, reading, updating
 
-import ./chains { Chain, Fields, Gap, Side, backward, forward, opposite }
+import ./chains { Chain, Gap, Side, backward, forward, opposite }
 import ./layout { plan }
 import ./lists
 import ./packed
-import ./slots { Slot, Slots, nil }
+import ./slots { Fields, Slot, Slots, nil }
 import ./trees
 
 pub trait Layout = layout.Layout

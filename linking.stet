@@ -82,7 +82,7 @@ inline fn Pool.is_linked(self, slot: Slot, collection: L) -> Bool {
 }
 
 inline fn Pool.link(edit self, slot: Slot, record: L.Record, collection: L, at: Position<L>) {
-  fields = fields_of(collection)
+  fields = @fields_of(collection)
   chain = chain_for(collection, record)
   if collection.kind().is_tree() {
     gap = @gap_after(collection, collection.key(record))
@@ -110,14 +110,14 @@ inline fn Pool.unlink(edit self, slot: Slot, record: L.Record, collection: L) {
   if not @marks.is_empty() { @move_cursors_off(slot, record, collection) }
   chain = chain_for(collection, record)
   if collection.kind().is_tree() {
-    trees.remove(edit @slots, edit @chains[chain], fields_of(collection), slot)
+    trees.remove(edit @slots, edit @chains[chain], @fields_of(collection), slot)
   } else {
-    lists.remove(edit @slots, edit @chains[chain], fields_of(collection), slot)
+    lists.remove(edit @slots, edit @chains[chain], @fields_of(collection), slot)
   }
 }
 
-inline fn fields_of<L: Layout>(collection: L) -> Fields {
-  Fields { state: collection.number(), links: plan<L>.placements[collection.number()].links.start }
+inline fn Pool.fields_of(self, collection: L) -> Fields {
+  @slots.fields(collection.number(), plan<L>.placements[collection.number()].links.start)
 }
 
 // Which of the pool's chains a record with these values belongs in.

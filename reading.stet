@@ -61,9 +61,9 @@ pub Members<L> is Iterator {
 
 inline fn Pool.neighbor(self, slot: Slot, collection: L, side: Side) -> Slot {
   if collection.kind().is_tree() {
-    trees.neighbor(@slots, fields_of(collection), slot, side)
+    trees.neighbor(@slots, @fields_of(collection), slot, side)
   } else {
-    lists.neighbor(@slots, fields_of(collection), slot, side)
+    lists.neighbor(@slots, @fields_of(collection), slot, side)
   }
 }
 
@@ -80,7 +80,9 @@ inline fn Pool.gap_after(self, tree: L, key: L.Key) -> Gap {
 inline fn Pool.find_gap(self, tree: L, is_before: fn(L.Key) -> Bool) -> Gap {
   if not tree.kind().is_tree() { panic("only a tree can be searched by key") }
   chain = @chains[chain_named(tree, none)]
-  trees.find_gap(@slots, chain, fields_of(tree), slot => is_before(tree.key(@record(slot))))
+  @fields_of(tree).specialize(
+    fields => trees.find_gap(@slots, chain, fields, slot => is_before(tree.key(@record(slot))))
+  )
 }
 
 inline fn Pool.id_if_any(self, slot: Slot) -> Id<L>? {

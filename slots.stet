@@ -25,6 +25,19 @@ const states_at = 4
 // A vacant slot is in no collection, so its first link is free to chain it to the next one.
 const next_vacant = 0
 
+// Where a collection's state and links are in each slot.
+pub type Fields { pub readonly collection: Offset, links_at: Offset, width: Width }
+
+// Gives `body` its own copy for each width, so that it doesn't test the width at every link.
+pub inline fn Fields.specialize<R>(self, body: fn(Fields) -> R) -> R {
+  match @width {
+    1 => body(Fields { ..self, width: 1 })
+    2 => body(Fields { ..self, width: 2 })
+    3 => body(Fields { ..self, width: 3 })
+    else => body(Fields { ..self, width: 4 })
+  }
+}
+
 pub type Slots {
   bytes: List<u8>,
   pub readonly capacity: u32,
@@ -83,7 +96,7 @@ pub inline fn Slots.fill<R: Packed>(edit self, record: R) -> Slot {
     @highest_used += 1
     slot = @highest_used
   } else {
-    @first_vacant = @link(slot, next_vacant)
+    @first_vacant = @link(slot, @fields(0, 0), next_vacant)
   }
 
   @advance_generation(slot)
@@ -95,7 +108,7 @@ pub inline fn Slots.fill<R: Packed>(edit self, record: R) -> Slot {
 // The record has to have left every collection.
 pub inline fn Slots.vacate(edit self, slot: Slot) {
   @advance_generation(slot)
-  @set_link(slot, next_vacant, @first_vacant)
+  @set_link(slot, @fields(0, 0), next_vacant, @first_vacant)
   @first_vacant = slot
   @size -= 1
 }
@@ -111,6 +124,10 @@ pub inline fn Slots.set_record<R: Packed>(edit self, slot: Slot, record: R) {
   record.store(edit @bytes[at..at + R.size], 0)
 }
 
+pub inline fn Slots.fields(self, collection: Offset, first_link: Offset) -> Fields {
+  Fields { collection, links_at: @links_at + first_link * @width, width: @width }
+}
+
 pub inline fn Slots.state(self, slot: Slot, collection: Offset) -> State {
   (@bytes[@start(slot) + states_at + collection / 4] >> (collection % 4 * 2)) & 3
 }
@@ -121,9 +138,9 @@ pub inline fn Slots.set_state(edit self, slot: Slot, collection: Offset, state: 
   byte = (byte & ~(u8(3) << shift)) | (state << shift)
 }
 
-pub inline fn Slots.link(self, slot: Slot, link: Offset) -> Slot {
-  at = @start(slot) + @links_at + link * @width
-  match @width {
+pub inline fn Slots.link(self, slot: Slot, fields: Fields, link: Offset) -> Slot {
+  at = @start(slot) + fields.links_at + link * fields.width
+  match fields.width {
     1 => @bytes[at]
     2 => @bytes.load_le16(at)
     3 => u32(@bytes.load_le16(at)) | (u32(@bytes[at + 2]) << 16)
@@ -131,9 +148,9 @@ pub inline fn Slots.link(self, slot: Slot, link: Offset) -> Slot {
   }
 }
 
-pub inline fn Slots.set_link(edit self, slot: Slot, link: Offset, target: Slot) {
-  at = @start(slot) + @links_at + link * @width
-  match @width {
+pub inline fn Slots.set_link(edit self, slot: Slot, fields: Fields, link: Offset, target: Slot) {
+  at = @start(slot) + fields.links_at + link * fields.width
+  match fields.width {
     1 => @bytes[at] = u8(target)
     2 => @bytes.store_le16(at, u16(target))
     3 => {
@@ -142,4 +159,12 @@ pub inline fn Slots.set_link(edit self, slot: Slot, link: Offset, target: Slot) 
     }
     else => @bytes.store_le32(at, target)
   }
+}
+
+// Starts to load a slot that may be needed soon. A pool with narrow links is likely to be in the
+// cache already, and there this costs more than it saves.
+pub inline fn Slots.prefetch(self, slot: Slot, fields: Fields) {
+  if fields.width <= 2 { return }
+  @bytes.prefetch(@start(slot) + fields.links_at)
+  @bytes.prefetch(@start(slot) + @stride - 1)
 }

@@ -17,10 +17,12 @@ test "the largest link and state of each width leave the fields beside them alon
   neighbor = slots.fill(u8(8))
   link = each(0, 1)
   collection = each(0..5)
-  slots.set_link(slot, link, u32(largest))
+  fields = slots.fields(collection, 0)
+  slots.set_link(slot, fields, link, u32(largest))
   slots.set_state(slot, collection, 3)
 
-  expect slots.link(slot, link) == u32(largest) and slots.link(slot, 1 - link) == nil
+  expect slots.link(slot, fields, link) == u32(largest)
+    and slots.link(slot, fields, 1 - link) == nil
   for other in 0..5 {
     expect slots.state(slot, other) == if other == collection { 3 } else { 0 }
   }

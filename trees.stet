@@ -1,8 +1,8 @@
 // AVL trees with parent links. They know nothing of keys: `find_gap` asks the caller which way to
 // go. A record never moves, so rebalancing only rewrites links.
 
-import ./chains { Chain, Fields, Gap, Side, backward, forward, opposite }
-import ./slots { Slot, Slots, State, nil }
+import ./chains { Chain, Gap, Side, backward, forward, opposite }
+import ./slots { Fields, Slot, Slots, State, nil }
 
 // A record's two children are its links 0 and 1, by side.
 const parent_link = 2
@@ -13,11 +13,11 @@ const balanced: State = 3
 inline fn leaning(side: Side) -> State { u8(side + 1) }
 
 inline fn child_of(slots: Slots, fields: Fields, slot: Slot, side: Side) -> Slot {
-  slots.link(slot, fields.links + side)
+  slots.link(slot, fields, side)
 }
 
 inline fn parent_of(slots: Slots, fields: Fields, slot: Slot) -> Slot {
-  slots.link(slot, fields.links + parent_link)
+  slots.link(slot, fields, parent_link)
 }
 
 // Which of its parent's children a record is. For the root, the answer means nothing.
@@ -38,13 +38,16 @@ pub inline fn find_gap(
 
   var previous = nil, next = nil, slot = tree.root
   while slot != nil {
-    if is_before(slot) {
-      previous = slot
-      slot = child_of(slots, fields, slot, forward)
-    } else {
-      next = slot
-      slot = child_of(slots, fields, slot, backward)
-    }
+    // Loading both children lets the compiler choose without a branch, which would be mispredicted
+    // half of the time.
+    left = child_of(slots, fields, slot, backward)
+    right = child_of(slots, fields, slot, forward)
+    slots.prefetch(left, fields)
+    slots.prefetch(right, fields)
+    goes_right = is_before(slot)
+    previous = if goes_right { slot } else { previous }
+    next = if goes_right { next } else { slot }
+    slot = if goes_right { right } else { left }
   }
 
   Gap { previous, next }
@@ -74,6 +77,10 @@ inline fn furthest(slots: Slots, fields: Fields, top: Slot, side: Side) -> Slot 
 }
 
 pub fn insert(edit slots: Slots, edit tree: Chain, fields: Fields, slot: Slot, gap: Gap) {
+  fields.specialize(fixed => insert_leaf(edit slots, edit tree, fixed, slot, gap))
+}
+
+inline fn insert_leaf(edit slots: Slots, edit tree: Chain, fields: Fields, slot: Slot, gap: Gap) {
   if gap.previous == nil { tree.ends[backward] = slot }
   if gap.next == nil { tree.ends[forward] = slot }
   tree.size += 1
@@ -82,25 +89,25 @@ pub fn insert(edit slots: Slots, edit tree: Chain, fields: Fields, slot: Slot, g
   is_under_previous = gap.previous != nil and child_of(slots, fields, gap.previous, forward) == nil
   var parent = if is_under_previous { gap.previous } else { gap.next }
   var side: Side = Int(is_under_previous)
-  slots.set_link(slot, fields.links + backward, nil)
-  slots.set_link(slot, fields.links + forward, nil)
-  slots.set_state(slot, fields.state, balanced)
+  slots.set_link(slot, fields, backward, nil)
+  slots.set_link(slot, fields, forward, nil)
+  slots.set_state(slot, fields.collection, balanced)
   attach(edit slots, edit tree, fields, parent, side, slot)
 
   // The subtree on `side` of `parent` has grown by a level.
   while parent != nil {
-    state = slots.state(parent, fields.state)
+    state = slots.state(parent, fields.collection)
     if state == leaning(side) {
       _ = rebalance(edit slots, edit tree, fields, parent, side)
       return
     }
 
     if state != balanced {
-      slots.set_state(parent, fields.state, balanced)
+      slots.set_state(parent, fields.collection, balanced)
       return
     }
 
-    slots.set_state(parent, fields.state, leaning(side))
+    slots.set_state(parent, fields.collection, leaning(side))
     grown = parent
     parent = parent_of(slots, fields, grown)
     side = side_under(slots, fields, parent, grown)
@@ -108,27 +115,31 @@ pub fn insert(edit slots: Slots, edit tree: Chain, fields: Fields, slot: Slot, g
 }
 
 pub fn remove(edit slots: Slots, edit tree: Chain, fields: Fields, slot: Slot) {
+  fields.specialize(fixed => remove_node(edit slots, edit tree, fixed, slot))
+}
+
+inline fn remove_node(edit slots: Slots, edit tree: Chain, fields: Fields, slot: Slot) {
   if tree.ends[backward] == slot { tree.ends[backward] = neighbor(slots, fields, slot, forward) }
   if tree.ends[forward] == slot { tree.ends[forward] = neighbor(slots, fields, slot, backward) }
   tree.size -= 1
 
   var (parent, side) = detach(edit slots, edit tree, fields, slot)
-  slots.set_state(slot, fields.state, 0)
+  slots.set_state(slot, fields.collection, 0)
 
   // The subtree on `side` of `parent` has shrunk by a level.
   while parent != nil {
-    state = slots.state(parent, fields.state)
+    state = slots.state(parent, fields.collection)
     if state == balanced {
-      slots.set_state(parent, fields.state, leaning(opposite(side)))
+      slots.set_state(parent, fields.collection, leaning(opposite(side)))
       return
     }
 
     var shrunk = parent
     if state == leaning(side) {
-      slots.set_state(parent, fields.state, balanced)
+      slots.set_state(parent, fields.collection, balanced)
     } else {
       shrunk = rebalance(edit slots, edit tree, fields, parent, opposite(side))
-      if slots.state(shrunk, fields.state) != balanced { return }
+      if slots.state(shrunk, fields.collection) != balanced { return }
     }
 
     parent = parent_of(slots, fields, shrunk)
@@ -157,7 +168,7 @@ inline fn detach(edit slots: Slots, edit tree: Chain, fields: Fields, slot: Slot
 
   adopt(edit slots, fields, heir, backward, left)
   attach(edit slots, edit tree, fields, parent, side, heir)
-  slots.set_state(heir, fields.state, slots.state(slot, fields.state))
+  slots.set_state(heir, fields.collection, slots.state(slot, fields.collection))
   if heir == right { (heir, forward) } else { (heir_parent, backward) }
 }
 
@@ -172,30 +183,30 @@ inline fn rebalance(
 ) -> Slot {
   short = opposite(tall)
   child = child_of(slots, fields, top, tall)
-  child_state = slots.state(child, fields.state)
+  child_state = slots.state(child, fields.collection)
   if child_state != leaning(short) {
     rotate(edit slots, edit tree, fields, top, tall)
     was_even = child_state == balanced
-    slots.set_state(top, fields.state, if was_even { leaning(tall) } else { balanced })
-    slots.set_state(child, fields.state, if was_even { leaning(short) } else { balanced })
+    slots.set_state(top, fields.collection, if was_even { leaning(tall) } else { balanced })
+    slots.set_state(child, fields.collection, if was_even { leaning(short) } else { balanced })
     return child
   }
 
   inner = child_of(slots, fields, child, short)
-  inner_state = slots.state(inner, fields.state)
+  inner_state = slots.state(inner, fields.collection)
   rotate(edit slots, edit tree, fields, child, short)
   rotate(edit slots, edit tree, fields, top, tall)
   slots.set_state(
     top,
-    fields.state,
+    fields.collection,
     if inner_state == leaning(tall) { leaning(short) } else { balanced },
   )
   slots.set_state(
     child,
-    fields.state,
+    fields.collection,
     if inner_state == leaning(short) { leaning(tall) } else { balanced },
   )
-  slots.set_state(inner, fields.state, balanced)
+  slots.set_state(inner, fields.collection, balanced)
   inner
 }
 
@@ -222,6 +233,6 @@ inline fn attach(
 }
 
 inline fn adopt(edit slots: Slots, fields: Fields, parent: Slot, side: Side, child: Slot) {
-  slots.set_link(parent, fields.links + side, child)
-  slots.set_link(child, fields.links + parent_link, parent)
+  slots.set_link(parent, fields, side, child)
+  slots.set_link(child, fields, parent_link, parent)
 }

@@ -1,26 +1,27 @@
 import random
 
 // A record here is just its key.
-const fields = Fields { state: 0, links: 0 }
+type Tree { slots: Slots, fields: Fields, chain: Chain = Chain {} }
 
-type Tree { slots: Slots, chain: Chain = Chain {} }
-
-fn Tree.new(capacity: u32) -> Tree { Tree { slots: Slots.new(capacity, 1, 3, 8) } }
+fn Tree.new(capacity: u32) -> Tree {
+  memory = Slots.new(capacity, 1, 3, 8)
+  Tree { fields: memory.fields(0, 0), slots: memory }
+}
 
 fn Tree.add(edit self, key: Int) -> Slot {
-  gap = find_gap(@slots, @chain, fields, other => @slots.record<Int>(other) <= key)
+  gap = find_gap(@slots, @chain, @fields, other => @slots.record<Int>(other) <= key)
   slot = @slots.fill(key)
-  insert(edit @slots, edit @chain, fields, slot, gap)
+  insert(edit @slots, edit @chain, @fields, slot, gap)
   slot
 }
 
 // Checks a subtree's parent links and balance, lists its records in order, and returns its height.
 fn Tree.audit(self, slot: Slot, parent: Slot, edit in_order: List<Slot>) -> Int {
   if slot == nil { return 0 }
-  expect parent_of(@slots, fields, slot) == parent
-  left = @audit(child_of(@slots, fields, slot, backward), slot, edit in_order)
+  expect parent_of(@slots, @fields, slot) == parent
+  left = @audit(child_of(@slots, @fields, slot, backward), slot, edit in_order)
   in_order.push(slot)
-  right = @audit(child_of(@slots, fields, slot, forward), slot, edit in_order)
+  right = @audit(child_of(@slots, @fields, slot, forward), slot, edit in_order)
   expect (left - right).abs() <= 1
   expect @slots.state(slot, 0) == if left > right { 1 } else if right > left { 2 } else { 3 }
   max(left, right) + 1
@@ -34,8 +35,8 @@ fn Tree.expect_holds(self, members: [Slot]) {
   expect @chain.ends == [in_order.first() else nil, in_order.last() else nil]
   expect Int(@chain.size) == members.size
   for i, slot in in_order {
-    expect neighbor(@slots, fields, slot, backward) == (in_order.get(i - 1) else nil)
-    expect neighbor(@slots, fields, slot, forward) == (in_order.get(i + 1) else nil)
+    expect neighbor(@slots, @fields, slot, backward) == (in_order.get(i - 1) else nil)
+    expect neighbor(@slots, @fields, slot, forward) == (in_order.get(i + 1) else nil)
   }
 }
 
@@ -48,7 +49,7 @@ test "a tree stays sorted and balanced as it grows and drains" (seed: u64) {
   }
 
   while not members.is_empty() {
-    remove(edit tree.slots, edit tree.chain, fields, members.remove(rng.below(members.size)))
+    remove(edit tree.slots, edit tree.chain, tree.fields, members.remove(rng.below(members.size)))
     tree.expect_holds(members)
   }
 }
