@@ -69,6 +69,10 @@ pub trait Layout: Numbered {
 // A run of a record's links, which are numbered from 0.
 pub data Span { start: Size, end: Size }
 
+spec fn Span.has(self, link: Int) -> Bool { @start <= link < @end }
+
+spec fn are_apart(a: Span, b: Span) -> Bool { a.end <= b.start or b.end <= a.start }
+
 pub data Placement {
   kind: Kind,
   links: Span,
@@ -87,6 +91,25 @@ pub const plan<L: Layout>: Plan = make_plan(
 )
 
 fn make_plan(kinds: [Kind], exclusive: [List<Int>]) -> Plan {
+  claim result.placements.size == kinds.size
+
+  // Each collection has all the links that it needs, and they're inside the record.
+  claim every i, placement in result.placements {
+    placement.links.end - placement.links.start == if kinds[i] is :list | :lists(_) { 2 } else { 3 }
+      and placement.links.end <= result.link_count
+  }
+
+  // A collection's rivals are just the ones that were declared.
+  claim every i in 0..kinds.size, j in 0..kinds.size {
+    result.placements[i].rivals.has(j)
+      == (i != j and any set in exclusive { set.has(i) and set.has(j) })
+  }
+
+  // Two collections that use the same link are always rivals.
+  claim every i, one in result.placements, j, other in result.placements, link: Int {
+    if i != j and one.links.has(link) and other.links.has(link) { one.rivals.has(j) }
+  }
+
   rivals = List.filled_by(kinds.size, number => rivals_of(number, kinds.size, exclusive))
   spans = place_links(kinds, rivals)
   Plan {
@@ -106,6 +129,11 @@ fn chains_needed(kind: Kind) -> Int {
 }
 
 fn rivals_of(number: Int, count: Size, exclusive: [List<Int>]) -> List<Int> {
+  claim every other in 0..count {
+    result.has(other)
+      == (other != number and any set in exclusive { set.has(number) and set.has(other) })
+  }
+
   List
     .filled_by(count, other => other)
     .filter(other => other != number and exclusive.any(set => set.has(number) and set.has(other)))
@@ -120,14 +148,23 @@ fn links_needed(kind: Kind) -> Size {
 
 // Gives each collection the lowest links that only its rivals use.
 fn place_links(kinds: [Kind], rivals: [List<Int>]) -> List<Span> {
+  require rivals.size == kinds.size
+  claim is_safe(result, kinds, rivals)
+
   // They start apart, and above any link that will be needed.
   var spans = List.filled_by(kinds.size, i => span_at((kinds.size + i) * tree_links, kinds[i]))
 
   // Trees go first, since a list fits in a rival tree's links but not the other way round.
   for is_tree in [true, false] {
+    invariant is_safe(spans, kinds, rivals)
+
     for number, kind in kinds {
+      invariant is_safe(spans, kinds, rivals)
+
       if kind.is_tree() != is_tree { continue }
       for start in 0..spans[number].start {
+        invariant is_safe(spans, kinds, rivals)
+
         lower = span_at(start, kind)
         if is_free_for(number, lower, spans, rivals[number]) {
           spans[number] = lower
@@ -140,9 +177,22 @@ fn place_links(kinds: [Kind], rivals: [List<Int>]) -> List<Span> {
   spans
 }
 
+spec fn is_safe(spans: [Span], kinds: [Kind], rivals: [List<Int>]) -> Bool {
+  spans.size == kinds.size
+    and rivals.size == kinds.size
+    and (every i, span in spans { span.end == span.start + links_needed(kinds[i]) })
+    and every i, one in spans, j, other in spans {
+      i == j or are_apart(one, other) or rivals[i].has(j) or rivals[j].has(i)
+    }
+}
+
 fn span_at(start: Size, kind: Kind) -> Span { Span { start, end: start + links_needed(kind) } }
 
 fn is_free_for(number: Int, wanted: Span, spans: [Span], rivals: [Int]) -> Bool {
+  claim result == every other, taken in spans {
+    other == number or are_apart(wanted, taken) or rivals.has(other)
+  }
+
   for other, taken in spans {
     overlaps = wanted.start < taken.end and taken.start < wanted.end
     if overlaps and other != number and not rivals.has(other) { return false }

@@ -53,6 +53,9 @@ pub type Slots {
 
 // A link has to hold each number from 0 to the capacity.
 fn width_for(capacity: u32) -> Width {
+  claim capacity < 1 << (8 * result)
+  claim result == 1 or capacity >= 1 << (8 * (result - 1))
+
   if capacity < 1 << 8 {
     1
   } else if capacity < 1 << 16 {
