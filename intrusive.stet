@@ -90,6 +90,8 @@ pub inline fn Pool.get(self, id: Id<L>) -> L.Record? {
 // Adds a record, and has it join each of these collections. If one refuses it, it isn't added.
 pub inline fn Pool.add(edit self, record: L.Record, collections: [L] = []) -> Id<L>
     fails Refusal<L> {
+  claim if fails { identical(self, old self) }
+
   if @slots.is_full() { fail :full }
   for i, collection in collections {
     for earlier in collections[..i] {

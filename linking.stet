@@ -14,6 +14,8 @@ pub inline fn Pool.is_in(self, id: Id<L>, collection: L) -> Bool {
 // Puts a record in a collection.
 pub inline fn Pool.join(edit self, id: Id<L>, collection: L, at: Position<L> = :back)
     fails Refusal<L> {
+  claim if fails { identical(self, old self) }
+
   record = @get(id) else fail :removed
   @check_join(id, record, collection, at, leaving: none)
   @link(id.slot, record, collection, at)
@@ -22,6 +24,8 @@ pub inline fn Pool.join(edit self, id: Id<L>, collection: L, at: Position<L> = :
 // Leaves one collection and joins another, or does neither. They may be exclusive, or the same.
 pub inline fn Pool.move(edit self, id: Id<L>, from: L, to: L, at: Position<L> = :back)
     fails Refusal<L> {
+  claim if fails { identical(self, old self) }
+
   record = @get(id) else fail :removed
   if not @is_linked(id.slot, from) { fail :not_in(from) }
   @check_join(id, record, to, at, leaving: from)

@@ -5,6 +5,8 @@ part of intrusive
 // Replaces a record. It moves in each tree where its key has changed, to just after any equal keys,
 // and to the back of its new list wherever its group has changed. Elsewhere it stays where it is.
 pub fn Pool.set(edit self, id: Id<L>, record: L.Record) fails Refusal<L> {
+  claim if fails { identical(self, old self) }
+
   current = @get(id) else fail :removed
   for number in 0..L.count {
     collection = L.with_number(number)
@@ -28,6 +30,8 @@ pub fn Pool.set(edit self, id: Id<L>, record: L.Record) fails Refusal<L> {
 // nothing is stored.
 pub inline fn Pool.update<L: Layout, E>(edit self, id: Id<L>, change: fn(edit L.Record) fails E)
     fails Refusal<L> | E {
+  claim if fails { identical(self, old self) }
+
   var record = @get(id) else fail Refusal<L>.removed
   change(edit record)
   @set(id, record)

@@ -1,0 +1,89 @@
+// This file is only here for its proofs. Generic code is proved for the types that it's given, so
+// this gives it a layout with each kind of collection, and makes each call that changes a pool.
+
+import ./intrusive { Id, Kind, Layout, Pool, Position, Refusal }
+
+pub data Job { number: u32, owner: u8, deadline: Int }
+pub type Jobs = ready | blocked | sleeping | owned | by_deadline | by_number
+
+pub Jobs is Layout {
+  Record = Job
+  exclusive = [[:ready, :blocked, :sleeping]]
+
+  fn kind(self) -> Kind {
+    match self {
+      :ready | :blocked => :list
+      :owned => :lists(16)
+      :sleeping | :by_deadline => :tree
+      :by_number => :unique_tree
+    }
+  }
+
+  fn key(self, job: Job) -> Int {
+    if self == :by_number { job.number } else { job.deadline }
+  }
+
+  fn group(self, job: Job) -> Int { job.owner }
+}
+
+pub type Change =
+  | add(Job, List<Jobs>)
+  | remove(Id<Jobs>)
+  | join(Id<Jobs>, Jobs, Position<Jobs>)
+  | move(Id<Jobs>, Jobs, Jobs, Position<Jobs>)
+  | leave(Id<Jobs>, Jobs)
+  | set(Id<Jobs>, Job)
+  | renumber(Id<Jobs>, u32)
+
+pub fn apply(edit pool: Pool<Jobs>, change: Change) fails Refusal<Jobs> {
+  claim never allocates
+  claim if fails { identical(pool, old pool) }
+
+  match change {
+    :add(job, collections) => _ = pool.add(job, collections)
+    :remove(id) => _ = pool.remove(id)
+    :join(id, to, at) => pool.join(id, to, at)
+    :move(id, from, to, at) => pool.move(id, from, to, at)
+    :leave(id, from) => pool.leave(id, from)
+    :set(id, job) => pool.set(id, job)
+    :renumber(id, number) => pool.update(id, (edit job) => job.number = number)
+  }
+}
+
+spec fn shares_links(collection: Jobs) -> Bool { collection is :ready | :blocked | :sleeping }
+
+// These are the three ways into a collection. None lets a record into two that share links.
+
+pub fn add_to_two(edit pool: Pool<Jobs>, job: Job, collections: [Jobs]) fails Refusal<Jobs> {
+  claim every i in 0..collections.size, j in 0..i {
+    if shares_links(collections[i]) and shares_links(collections[j]) { fails }
+  }
+
+  _ = pool.add(job, collections)
+}
+
+pub fn join_another(edit pool: Pool<Jobs>, id: Id<Jobs>, held: Jobs, to: Jobs, at: Position<Jobs>)
+    fails Refusal<Jobs> {
+  claim if shares_links(held) and shares_links(to) and (old pool).is_in(id, held) { fails }
+
+  pool.join(id, to, at)
+}
+
+pub fn move_into_another(
+  edit pool: Pool<Jobs>,
+  id: Id<Jobs>,
+  held: Jobs,
+  from: Jobs,
+  to: Jobs,
+  at: Position<Jobs>,
+) fails Refusal<Jobs> {
+  claim if shares_links(held)
+      and shares_links(to)
+      and (old pool).is_in(id, held)
+      and held != from
+      and to != from {
+    fails
+  }
+
+  pool.move(id, from, to, at)
+}
