@@ -31,29 +31,32 @@ pub Id<L> is Packed {}
 // - `removed`: the id's record is gone.
 // - `already_in(c)`, `not_in(c)`: the record is in c, or has to be and isn't.
 // - `excluded_by(c)`: the record is in c, which is exclusive with the one that it was to join.
-// - `duplicate_key(c, id)`: c is a unique tree, and that record already has the key.
+// - `duplicate_key(c)`: c is a unique tree, and another record already has the key.
 // - `no_such_group(c, n)`: the record's group is n, and c doesn't have that list.
 // - `bad_neighbor`: the position names a record that isn't another member of the same list.
-pub type Refusal<L> =
+//
+// Each c is a collection's position in its layout, so `Jobs.all[c]` is the collection. If the type
+// were generic, a function couldn't pass on the refusals of two kinds of pool.
+pub type Refusal =
   | full
   | removed
-  | already_in(L)
-  | not_in(L)
-  | excluded_by(L)
-  | duplicate_key(L, Id<L>)
-  | no_such_group(L, Int)
+  | already_in(Int)
+  | not_in(Int)
+  | excluded_by(Int)
+  | duplicate_key(Int)
+  | no_such_group(Int, Int)
   | bad_neighbor
 
-pub Refusal<L: Layout> is Shown {
+pub Refusal is Shown {
   fn text(self) -> LogLine {
     match self {
       :full => "the pool is full"
       :removed => "the record has been removed"
-      :already_in(c) => "the record is already in {c.label()}"
-      :not_in(c) => "the record isn't in {c.label()}"
-      :excluded_by(c) => "the record is in {c.label()}, and can't be in both collections"
-      :duplicate_key(c, _) => "another record in {c.label()} has that key"
-      :no_such_group(c, group) => "{c.label()} has no group {group}"
+      :already_in(c) => "the record is already in collection {c}"
+      :not_in(c) => "the record isn't in collection {c}"
+      :excluded_by(c) => "the record is in collection {c}, and can't be in both"
+      :duplicate_key(c) => "another record in collection {c} has that key"
+      :no_such_group(c, group) => "collection {c} has no group {group}"
       :bad_neighbor => "the position isn't beside another member of the same list"
     }
   }
@@ -88,16 +91,15 @@ pub inline fn Pool.get(self, id: Id<L>) -> L.Record? {
 }
 
 // Adds a record, and has it join each of these collections. If one refuses it, it isn't added.
-pub inline fn Pool.add(edit self, record: L.Record, collections: [L] = []) -> Id<L>
-    fails Refusal<L> {
+pub inline fn Pool.add(edit self, record: L.Record, collections: [L] = []) -> Id<L> fails Refusal {
   claim if fails { identical(self, old self) }
 
   if @slots.is_full() { fail :full }
   for i, collection in collections {
     for earlier in collections[..i] {
-      if earlier == collection { fail :already_in(collection) }
+      if earlier == collection { fail :already_in(collection.number()) }
       if plan<L>.placements[collection.number()].rivals.has(earlier.number()) {
-        fail :excluded_by(earlier)
+        fail :excluded_by(earlier.number())
       }
     }
 

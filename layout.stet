@@ -16,7 +16,6 @@ pub fn Kind.is_tree(self) -> Bool { self is :tree | :unique_tree }
 pub trait Numbered: Plain + Equal reads, builds {
   internal const count: Int
   internal number(self) -> Int uses nothing
-  internal label(self) -> Text uses nothing
   internal with_number(number: Int) -> Self uses nothing
 }
 
@@ -26,12 +25,6 @@ every variant of Nothing is Numbered {
   fn number(self) -> Int {
     match self {
       for case(_) => case.index
-    }
-  }
-
-  fn label(self) -> Text {
-    match self {
-      for case(_) => case.name
     }
   }
 

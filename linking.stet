@@ -13,7 +13,7 @@ pub inline fn Pool.is_in(self, id: Id<L>, collection: L) -> Bool {
 
 // Puts a record in a collection.
 pub inline fn Pool.join(edit self, id: Id<L>, collection: L, at: Position<L> = :back)
-    fails Refusal<L> {
+    fails Refusal {
   claim if fails { identical(self, old self) }
 
   record = @get(id) else fail :removed
@@ -23,11 +23,11 @@ pub inline fn Pool.join(edit self, id: Id<L>, collection: L, at: Position<L> = :
 
 // Leaves one collection and joins another, or does neither. They may be exclusive, or the same.
 pub inline fn Pool.move(edit self, id: Id<L>, from: L, to: L, at: Position<L> = :back)
-    fails Refusal<L> {
+    fails Refusal {
   claim if fails { identical(self, old self) }
 
   record = @get(id) else fail :removed
-  if not @is_linked(id.slot, from) { fail :not_in(from) }
+  if not @is_linked(id.slot, from) { fail :not_in(from.number()) }
   @check_join(id, record, to, at, leaving: from)
   @unlink(id.slot, record, from)
   @link(id.slot, record, to, at)
@@ -47,13 +47,13 @@ inline fn Pool.check_join(
   collection: L,
   at: Position<L>,
   leaving: L?,
-) fails Refusal<L> {
+) fails Refusal {
   if collection.kind().is_tree() and at is not :back { panic("a tree can't be given a position") }
   if leaving != collection {
-    if @is_linked(id.slot, collection) { fail :already_in(collection) }
+    if @is_linked(id.slot, collection) { fail :already_in(collection.number()) }
     for number in plan<L>.placements[collection.number()].rivals {
       rival = L.with_number(number)
-      if leaving != rival and @is_linked(id.slot, rival) { fail :excluded_by(rival) }
+      if leaving != rival and @is_linked(id.slot, rival) { fail :excluded_by(number) }
     }
 
     @check_admits(collection, record)
@@ -68,15 +68,15 @@ inline fn Pool.check_join(
 }
 
 // Checks that a collection has a place for a record with these values.
-inline fn Pool.check_admits(self, collection: L, record: L.Record) fails Refusal<L> {
+inline fn Pool.check_admits(self, collection: L, record: L.Record) fails Refusal {
   match collection.kind() {
     :list | :tree => {}
     :lists(count) => {
       group = collection.group(record)
-      if not 0 <= group < count { fail :no_such_group(collection, group) }
+      if not 0 <= group < count { fail :no_such_group(collection.number(), group) }
     }
-    :unique_tree => if @find(collection, collection.key(record)) is some(holder) {
-      fail :duplicate_key(collection, holder)
+    :unique_tree => if @find(collection, collection.key(record)) is not none {
+      fail :duplicate_key(collection.number())
     }
   }
 }

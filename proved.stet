@@ -35,7 +35,7 @@ pub type Change =
   | set(Id<Jobs>, Job)
   | renumber(Id<Jobs>, u32)
 
-pub fn apply(edit pool: Pool<Jobs>, change: Change) fails Refusal<Jobs> {
+pub fn apply(edit pool: Pool<Jobs>, change: Change) fails Refusal {
   claim never allocates
   claim if fails { identical(pool, old pool) }
 
@@ -54,7 +54,7 @@ spec fn shares_links(collection: Jobs) -> Bool { collection is :ready | :blocked
 
 // These are the three ways into a collection. None lets a record into two that share links.
 
-pub fn add_to_two(edit pool: Pool<Jobs>, job: Job, collections: [Jobs]) fails Refusal<Jobs> {
+pub fn add_to_two(edit pool: Pool<Jobs>, job: Job, collections: [Jobs]) fails Refusal {
   claim every i in 0..collections.size, j in 0..i {
     if shares_links(collections[i]) and shares_links(collections[j]) { fails }
   }
@@ -63,7 +63,7 @@ pub fn add_to_two(edit pool: Pool<Jobs>, job: Job, collections: [Jobs]) fails Re
 }
 
 pub fn join_another(edit pool: Pool<Jobs>, id: Id<Jobs>, held: Jobs, to: Jobs, at: Position<Jobs>)
-    fails Refusal<Jobs> {
+    fails Refusal {
   claim if shares_links(held) and shares_links(to) and (old pool).is_in(id, held) { fails }
 
   pool.join(id, to, at)
@@ -76,7 +76,7 @@ pub fn move_into_another(
   from: Jobs,
   to: Jobs,
   at: Position<Jobs>,
-) fails Refusal<Jobs> {
+) fails Refusal {
   claim if shares_links(held)
       and shares_links(to)
       and (old pool).is_in(id, held)

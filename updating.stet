@@ -4,7 +4,7 @@ part of intrusive
 
 // Replaces a record. It moves in each tree where its key has changed, to just after any equal keys,
 // and to the back of its new list wherever its group has changed. Elsewhere it stays where it is.
-pub fn Pool.set(edit self, id: Id<L>, record: L.Record) fails Refusal<L> {
+pub fn Pool.set(edit self, id: Id<L>, record: L.Record) fails Refusal {
   claim if fails { identical(self, old self) }
 
   current = @get(id) else fail :removed
@@ -29,10 +29,10 @@ pub fn Pool.set(edit self, id: Id<L>, record: L.Record) fails Refusal<L> {
 // Lets `change` edit a copy of the record, and then stores that as `set` does. If `change` fails,
 // nothing is stored.
 pub inline fn Pool.update<L: Layout, E>(edit self, id: Id<L>, change: fn(edit L.Record) fails E)
-    fails Refusal<L> | E {
+    fails Refusal | E {
   claim if fails { identical(self, old self) }
 
-  var record = @get(id) else fail Refusal<L>.removed
+  var record = @get(id) else fail Refusal.removed
   change(edit record)
   @set(id, record)
 }

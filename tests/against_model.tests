@@ -69,7 +69,7 @@ fn Trial.any_job(edit self) -> Job {
 
 // Returns whether the call was made. It has to be refused exactly if there's a reason, and for one
 // of those reasons.
-fn accepts(reasons: [Refusal<Jobs>], call: fn() fails Refusal<Jobs>) -> Bool {
+fn accepts(reasons: [Refusal], call: fn() fails Refusal) -> Bool {
   call() catch refusal {
     expect reasons.has(refusal)
     return false
@@ -82,7 +82,7 @@ fn accepts(reasons: [Refusal<Jobs>], call: fn() fails Refusal<Jobs>) -> Bool {
 fn Trial.add(edit self) {
   job = @any_job()
   collections = List.filled_by(@rng.below(4), _ => @any_collection())
-  var reasons = List<Refusal<Jobs>>(), added: Id<Jobs>? = none
+  var reasons = List<Refusal>(), added: Id<Jobs>? = none
   if @model.jobs.size == room { reasons.push(:full) }
   for i, to in collections {
     reasons += @model.objections(job, collections[..i], to, none)
@@ -105,11 +105,11 @@ fn Trial.join(edit self, leaving: Jobs?) {
   to = @any_collection()
   positions: [Position<Jobs>; 4] = [:back, :front, :before(@any_id()), :after(@any_id())]
   at = positions[if is_tree(to) { 0 } else { @rng.below(4) }]
-  var reasons: List<Refusal<Jobs>> = [:removed]
+  var reasons: List<Refusal> = [:removed]
   if @model.jobs.get(id) is some(job) {
     held = @model.collections_of(id)
     reasons = @model.objections(job, held.filter(other => other != leaving), to, id)
-    if leaving is some(from) and not held.has(from) { reasons.push(:not_in(from)) }
+    if leaving is some(from) and not held.has(from) { reasons.push(:not_in(Int(from))) }
     if @model.is_bad_position(id, to, at) { reasons.push(:bad_neighbor) }
   }
 
@@ -133,7 +133,7 @@ fn Trial.leave(edit self) {
 
 fn Trial.set(edit self) {
   id = @any_id()
-  var job = @any_job(), reasons: List<Refusal<Jobs>> = [:removed]
+  var job = @any_job(), reasons: List<Refusal> = [:removed]
   if @model.jobs.get(id) is some(was) {
     if @rng.below(2) == 0 { job.number = was.number }
     if @rng.below(2) == 0 { job.deadline = was.deadline }

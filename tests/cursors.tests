@@ -62,7 +62,9 @@ test "no cursor is left behind by closing them in any order, or by a walk that f
   first = pool.open_cursor(:ready)
   second = pool.open_cursor(:owned, 1)
   pool.close_cursor(first)
-  expect pool.walk(:ready, (edit jobs, id) => jobs.join(id, :blocked)) fails :excluded_by(:ready)
+  expect pool.walk(:ready, (edit jobs, id) => jobs.join(id, :blocked)) fails :excluded_by(
+    Int(Jobs.ready)
+  )
   pool.close_cursor(second)
   expect pool == before
 }

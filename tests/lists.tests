@@ -28,10 +28,12 @@ test "a record can't be in two exclusive collections, or in one twice" {
   var pool = Pool<Jobs>.new(9)
   id = pool.add(Job { number: 1 }, [:ready])
   before = pool
-  expect pool.join(id, :blocked) fails :excluded_by(:ready)
-  expect pool.join(id, :ready) fails :already_in(:ready)
-  expect pool.add(Job { number: 2 }, [:blocked, :owned, :ready]) fails :excluded_by(:blocked)
-  expect pool.add(Job { number: 2 }, [:owned, :owned]) fails :already_in(:owned)
+  expect pool.join(id, :blocked) fails :excluded_by(Int(Jobs.ready))
+  expect pool.join(id, :ready) fails :already_in(Int(Jobs.ready))
+  expect pool.add(Job { number: 2 }, [:blocked, :owned, :ready]) fails :excluded_by(
+    Int(Jobs.blocked)
+  )
+  expect pool.add(Job { number: 2 }, [:owned, :owned]) fails :already_in(Int(Jobs.owned))
   expect pool == before
 }
 
@@ -43,7 +45,7 @@ test "a move goes between exclusive lists, or within one" {
   expect numbers(pool, :ready) == [1, 0, 2]
   pool.move(ids[0], :ready, :blocked)
   expect numbers(pool, :ready) == [1, 2] and numbers(pool, :blocked) == [0]
-  expect pool.move(ids[0], :ready, :blocked) fails :not_in(:ready)
+  expect pool.move(ids[0], :ready, :blocked) fails :not_in(Int(Jobs.ready))
 }
 
 test "a record's group chooses its list, and has to be one that exists" {
@@ -53,7 +55,7 @@ test "a record's group chooses its list, and has to be one that exists" {
   expect pool.count(:owned, 2) == 0 and pool.first(:owned, 2) is none
 
   owner = each(-1, owner_count)
-  expect pool.add(Job { number: 5, owner }, [:owned]) fails :no_such_group(:owned, owner)
+  expect pool.add(Job { number: 5, owner }, [:owned]) fails :no_such_group(Int(Jobs.owned), owner)
 }
 
 test "a neighbor has to be another member of the same list" {
@@ -70,5 +72,5 @@ test "a neighbor has to be another member of the same list" {
 }
 
 test "a refusal names its collection" {
-  expect "{Refusal<Jobs>.no_such_group(:owned, 7)}" == `"owned" has no group 7`
+  expect "{Refusal.no_such_group(Int(Jobs.owned), 7)}" == "collection 3 has no group 7"
 }

@@ -59,26 +59,20 @@ pub fn Model.collections_of(self, id: Id<Jobs>) -> List<Jobs> {
 }
 
 // All the reasons why a job that's in `held` can't join a collection.
-pub fn Model.objections(
-  self,
-  job: Job,
-  held: [Jobs],
-  to: Jobs,
-  id: Id<Jobs>?,
-) -> List<Refusal<Jobs>> {
-  var reasons = List<Refusal<Jobs>>()
+pub fn Model.objections(self, job: Job, held: [Jobs], to: Jobs, id: Id<Jobs>?) -> List<Refusal> {
+  var reasons = List<Refusal>()
   for other in held {
     if other == to {
-      reasons.push(:already_in(to))
+      reasons.push(:already_in(Int(to)))
     } else if is_a_state(other) and is_a_state(to) {
-      reasons.push(:excluded_by(other))
+      reasons.push(:excluded_by(Int(other)))
     }
   }
 
-  if not @rows.has(row_of(to, job)) { reasons.push(:no_such_group(to, job.owner)) }
+  if not @rows.has(row_of(to, job)) { reasons.push(:no_such_group(Int(to), job.owner)) }
   for other in @members((:by_number, none)) {
     if to == :by_number and other != id and @jobs[other].number == job.number {
-      reasons.push(:duplicate_key(to, other))
+      reasons.push(:duplicate_key(Int(to)))
     }
   }
 

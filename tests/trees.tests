@@ -28,8 +28,8 @@ test "a unique tree refuses a key until its holder has left" {
   holder = pool.add(Job { number: 7 }, [:by_number])
   other = pool.add(Job { number: 7 })
   before = pool
-  expect pool.add(Job { number: 7 }, [:ready, :by_number]) fails :duplicate_key(:by_number, holder)
-  expect pool.join(other, :by_number) fails :duplicate_key(:by_number, holder)
+  expect pool.add(Job { number: 7 }, [:ready, :by_number]) fails :duplicate_key(Int(Jobs.by_number))
+  expect pool.join(other, :by_number) fails :duplicate_key(Int(Jobs.by_number))
   expect pool == before
 
   pool.move(holder, :by_number, :by_number)
@@ -42,7 +42,7 @@ test "a list and a tree take turns with the same link bytes" {
   var pool = Pool<Jobs>.new(9)
   ids = List.filled_by(5, number => pool.add(Job { number, deadline: -number }, [:ready]))
   for number in [0, 2, 4] { pool.move(ids[number], :ready, :sleeping) }
-  expect pool.join(ids[2], :ready) fails :excluded_by(:sleeping)
+  expect pool.join(ids[2], :ready) fails :excluded_by(Int(Jobs.sleeping))
   pool.move(ids[2], :sleeping, :ready, :after(ids[1]))
   expect numbers(pool, :sleeping) == [4, 0] and numbers(pool, :ready) == [1, 2, 3]
 }
@@ -64,4 +64,13 @@ test "a key can be worked out from several fields" {
   dog = pool.add(Player { name: ['d', 'o', 'g'], score: 9 }, [:ranking])
   expect pool.members(:ranking).map(((id, _)) => id) == [dog, ant, cat]
   expect pool.find(:ranking, (-5, ['c', 'a', 't'])) == cat
+}
+
+test "one function can pass on the refusals of two kinds of pool" {
+  expect add_to_both(Pool<Jobs>.new(each(0, 1)), Pool<Players>.new(0)) fails :full
+}
+
+fn add_to_both(take jobs: Pool<Jobs>, take players: Pool<Players>) {
+  _ = jobs.add(Job { number: 1 })
+  _ = players.add(Player { name: ['a', 'n', 't'], score: 0 })
 }

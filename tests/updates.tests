@@ -36,13 +36,10 @@ data Declined {}
 test "an update that's refused or fails changes nothing, even in the other collections" {
   var (pool, ids) = four_jobs()
   before = pool
-  holder = ids[3]
-  expect pool.set(ids[0], Job { number: 3, owner: 1, deadline: 99 }) fails :duplicate_key(
-    :by_number, holder,
-  )
-  expect pool.set(ids[0], Job { number: 9, owner: owner_count, deadline: 99 }) fails :no_such_group(
-    :owned, owner_count,
-  )
+  duplicate = Job { number: 3, owner: 1, deadline: 99 }
+  expect pool.set(ids[0], duplicate) fails :duplicate_key(Int(Jobs.by_number))
+  ownerless = Job { number: 9, owner: owner_count, deadline: 99 }
+  expect pool.set(ids[0], ownerless) fails :no_such_group(Int(Jobs.owned), owner_count)
   expect pool.update(ids[0], (edit job) => {
     job.deadline = 99
     fail Declined {}
