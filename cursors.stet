@@ -90,40 +90,50 @@ inline fn Pool.step(edit self, cursor: Cursor<L>, side: Side) -> Id<L>? {
 }
 
 // Called just before a record is unlinked from a chain.
-fn Pool.move_cursors_off(edit self, slot: Slot, record: L.Record, collection: L) {
-  chain = chain_for(collection, record)
+fn Pool.move_cursors_off(edit self, slot: Slot, collection: L, chain: Int, key: L.Key?) {
   for index in 0..@marks.size {
     mark = @marks[index] else continue
     if mark.chain != chain { continue }
-    key = match mark.place {
-      :on(current) if current == slot => key_if_tree(collection, record)
-      :vacated(previous, key) if previous == slot => key
+    kept_key = match mark.place {
+      :on(current) if current == slot => key
+      :vacated(previous, own_key) if previous == slot => own_key
       else => continue
     }
 
-    @marks[index] = Mark { ..mark, place: :vacated(@neighbor(slot, collection, backward), key) }
+    @marks[index] = Mark {
+      ..mark,
+      place: :vacated(@neighbor(slot, collection, backward), kept_key),
+    }
   }
 }
 
 // Called just after a record is linked. If it went into a gap where a cursor is, this decides which
 // of them comes first.
-fn Pool.move_cursors_past(edit self, slot: Slot, record: L.Record, collection: L, at: Position<L>) {
-  chain = chain_for(collection, record)
+fn Pool.move_cursors_past(
+  edit self,
+  slot: Slot,
+  collection: L,
+  chain: Int,
+  key: L.Key?,
+  at: Position<L>,
+) {
   before_it = @neighbor(slot, collection, backward)
   for edit entry in @marks {
     edit mark = entry else continue
-    :vacated(previous, key) = mark.place else continue
+    :vacated(previous, kept_key) = mark.place else continue
     if mark.chain != chain or previous != before_it { continue }
-    comes_first = if key is some(old_key) {
-      collection.key(record) < old_key
+    comes_first = if (key, kept_key) is (some(new_key), some(old_key)) {
+      new_key < old_key
     } else {
       at is :front | :after(_)
     }
 
-    if comes_first { mark.place = :vacated(slot, key) }
+    if comes_first { mark.place = :vacated(slot, kept_key) }
   }
 }
 
-fn key_if_tree<L: Layout>(collection: L, record: L.Record) -> L.Key? {
+// The two functions above take this and not the record, so that their callers needn't load all of
+// it.
+inline fn key_if_tree<L: Layout>(collection: L, record: L.Record) -> L.Key? {
   if collection.kind().is_tree() { collection.key(record) } else { none }
 }

@@ -96,7 +96,9 @@ inline fn Pool.link(edit self, slot: Slot, record: L.Record, collection: L, at: 
     lists.insert(edit @slots, edit @chains[chain], fields, slot, gap)
   }
 
-  if not @marks.is_empty() { @move_cursors_past(slot, record, collection, at) }
+  if not @marks.is_empty() {
+    @move_cursors_past(slot, collection, chain, key_if_tree(collection, record), at)
+  }
 }
 
 inline fn Pool.gap_at(self, fields: Fields, chain: Int, at: Position<L>) -> Gap {
@@ -111,8 +113,11 @@ inline fn Pool.gap_at(self, fields: Fields, chain: Int, at: Position<L>) -> Gap 
 }
 
 inline fn Pool.unlink(edit self, slot: Slot, record: L.Record, collection: L) {
-  if not @marks.is_empty() { @move_cursors_off(slot, record, collection) }
   chain = chain_for(collection, record)
+  if not @marks.is_empty() {
+    @move_cursors_off(slot, collection, chain, key_if_tree(collection, record))
+  }
+
   if collection.kind().is_tree() {
     trees.remove(edit @slots, edit @chains[chain], @fields_of(collection), slot)
   } else {
