@@ -4,7 +4,6 @@
 // and its links can't be one Stet type. They're laid side by side as bytes instead. All of this
 // code is inlined, so reading one field of a record compiles to one load.
 
-import arrays
 import type_parts { Array }
 
 // Numbers, times, Bools and Chars are Packed, and so are the arrays, tuples, optionals, variants
@@ -146,15 +145,26 @@ every Index is Packed {
 }
 
 Array<T: Packed, n> is Packed {
-  size = n * T.size
+  size = array_size(n, T.size)
 
   fn store(self, edit bytes: [u8], at: Int) {
     for i, item in self { item.store(edit bytes, at + i * T.size) }
   }
 
   fn load(bytes: [u8], at: Int) -> Self {
-    arrays.filled_by<n, T>(i => T.load(bytes, at + i * T.size))
+    var items = [T.load(bytes, at); n]
+    for i in 1..n { items[i] = T.load(bytes, at + i * T.size) }
+    items
   }
+}
+
+// Loading an array starts from its first item.
+fn array_size(count: Int, item_size: Int) -> Int {
+  if count == 0 {
+    fail Refused { message: "An array in a pool's record can't have the size 0." }
+  }
+
+  count * item_size
 }
 
 // A refined or distinct type is stored as the type beneath it.
