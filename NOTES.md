@@ -12,3 +12,14 @@
 5. A cursor whose record is removed carries on from the same place, and skips nothing.
 6. A record reads back as it was written, whatever is done to its links or its neighbors.
 7. Once a pool is made, its records and links need no more memory.
+
+## Other rules
+- A record may be in no collection at all. It stays in the pool until it's removed.
+- A key or a group only has to be acceptable while the record is in that collection.
+- An update that leaves a key as it was keeps the record's turn among equal keys. A changed key goes after its new equals, and a changed group goes to the back of its new list.
+- A cursor's step that finds nothing leaves it where it was, so it can find a record that's added later.
+- In a list, a record that's put into the gap where a cursor waits is behind the cursor if it went in by `:front` or `:after`, and otherwise ahead. In a tree, it's behind only if its key is less than the one that the cursor's record had.
+- Opening a cursor may allocate.
+- If a call could be refused for several reasons, it gives one of them.
+- A layout that has a tree but no `key`, or a `:lists(n)` but no `group`, panics when a record first joins that collection.
+- A record with an array of size 0, or a field that its Packed line skips, is refused when the program is built.
