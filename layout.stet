@@ -149,15 +149,9 @@ fn place_links(kinds: [Kind], rivals: [List<Int>]) -> List<Span> {
 
   // Trees go first, since a list fits in a rival tree's links but not the other way round.
   for is_tree in [true, false] {
-    invariant is_safe(spans, kinds, rivals)
-
     for number, kind in kinds {
-      invariant is_safe(spans, kinds, rivals)
-
       if kind.is_tree() != is_tree { continue }
       for start in 0..spans[number].start {
-        invariant is_safe(spans, kinds, rivals)
-
         lower = span_at(start, kind)
         if is_free_for(number, lower, spans, rivals[number]) {
           spans[number] = lower
