@@ -1,33 +1,45 @@
 // Makes the same random calls on a pool and on the model, and compares everything after each one.
 
-import intrusive { Cursor, Id, Pool, Position, Refusal }
-import random
+import intrusive { Cursor, Id, Layout, Pool, Position, Refusal }
+import random { Rng }
 import ./jobs { Job, Jobs, owner_count }
-import ./model { Model, all_rows, is_tree, key_of }
+import ./model { Model, Sample, all_rows, is_tree, position_of }
+import ./parcels { Parcel, Parcels, shelf_count, van_count }
 
 // There are few records and few keys, so that calls often meet.
 const room = 14
 const key_count = 12
 const cursor_count = 4
 
-type Trial {
-  pool: Pool<Jobs>,
-  model: Model,
-  rng: random.Rng,
-  removed: List<Id<Jobs>>,
-  cursors: Map<Int, Cursor<Jobs>>,
+// Makes a random record, which may hold the id, and may keep some fields of the other record.
+type Draw<L: Layout> = fn(edit Rng, Id<L>, L.Record?) -> L.Record
+
+type Trial<L: Sample + Layout of Equal> {
+  pool: Pool<L>,
+  model: Model<L>,
+  draw: Draw<L>,
+  rng: Rng,
+  removed: List<Id<L>>,
+  cursors: Map<Int, Cursor<L>>,
 }
 
-// `unused` records fill the lowest slots, so that the trial's links need all of their bytes.
-fn run_trial(seed: u64, unused: Int, calls: Int) {
-  var pool = Pool<Jobs>.new(u32(unused + room))
-  gone = pool.add(Job { number: 0 })
+// `unused` fillers take the lowest slots, so that the trial's links need all of their bytes.
+fn run_trial<L: Sample + Layout of Equal>(
+  take draw: Draw<L>,
+  filler: L.Record,
+  seed: u64,
+  unused: Int,
+  calls: Int,
+) {
+  var pool = Pool<L>.new(u32(unused + room))
+  gone = pool.add(filler)
   _ = pool.remove(gone)
-  for number in 0..unused { _ = pool.add(Job { number }) }
+  for _ in 0..unused { _ = pool.add(filler) }
 
   var trial = Trial {
     pool,
     model: Model.new(),
+    draw,
     rng: random.new(seed),
     removed: [gone],
     cursors: Map(),
@@ -46,25 +58,63 @@ fn run_trial(seed: u64, unused: Int, calls: Int) {
     }
 
     trial.compare()
-    expect trial.pool.size() == unused + trial.model.jobs.size
+    expect trial.pool.size() == unused + trial.model.records.size
   }
 }
 
-test "a pool with 1-byte links agrees with the model" (seed: u64) { run_trial(seed, 0, 300) }
-test "a pool with 2-byte links agrees with the model" (seed: u64) { run_trial(seed, 250, 300) }
-test "a pool with 3-byte links agrees with the model" { run_trial(1, 65_530, 3000) }
+// It's sometimes one that has no list.
+fn any_group(edit rng: Rng, count: Int) -> Int {
+  if rng.below(12) == 0 { count } else { rng.below(count) }
+}
 
-fn Trial.any_collection(edit self) -> Jobs { Jobs.all[@rng.below(Jobs.all.size)] }
+// If there's an earlier key, it's kept half of the time.
+fn any_key(edit rng: Rng, earlier: Int?) -> Int {
+  if earlier is some(key) and rng.below(2) == 0 { key } else { rng.below(key_count) }
+}
 
-fn Trial.any_id(edit self) -> Id<Jobs> {
-  ids = @model.jobs.keys() + [@removed[@rng.below(@removed.size)]]
+fn any_job(edit rng: Rng, parent: Id<Jobs>, like: Job?) -> Job {
+  Job {
+    number: any_key(edit rng, like?.number),
+    owner: any_group(edit rng, owner_count),
+    deadline: any_key(edit rng, like?.deadline),
+    parent,
+  }
+}
+
+fn any_parcel(edit rng: Rng, _parent: Id<Parcels>, like: Parcel?) -> Parcel {
+  Parcel {
+    barcode: any_key(edit rng, like?.barcode),
+    locker: any_key(edit rng, like?.locker),
+    grams: any_key(edit rng, like?.grams),
+    shelf: u8(any_group(edit rng, shelf_count)),
+    van: u8(any_group(edit rng, van_count)),
+  }
+}
+
+fn try_jobs(seed: u64, unused: Int, calls: Int) {
+  run_trial<Jobs>(any_job, Job { number: 0 }, seed, unused, calls)
+}
+
+fn try_parcels(seed: u64, unused: Int, calls: Int) {
+  run_trial<Parcels>(any_parcel, Parcel { barcode: 0 }, seed, unused, calls)
+}
+
+test "a pool with 1-byte links agrees with the model" (seed: u64) { try_jobs(seed, 0, 300) }
+test "a pool with 2-byte links agrees with the model" (seed: u64) { try_jobs(seed, 250, 300) }
+test "a pool with 3-byte links agrees with the model" { try_jobs(1, 65_530, 3000) }
+test "parcels with 1-byte links agree with the model" (seed: u64) { try_parcels(seed, 0, 300) }
+test "parcels with wider links agree with the model" { try_parcels(1, each(250, 65_530), 3000) }
+
+fn Trial.any_collection(edit self) -> L { L.cases[@rng.below(L.cases.size)] }
+
+fn Trial.any_id(edit self) -> Id<L> {
+  ids = @model.records.keys() + [@removed[@rng.below(@removed.size)]]
   ids[@rng.below(ids.size)]
 }
 
-// Its owner is sometimes one that has no list.
-fn Trial.any_job(edit self) -> Job {
-  owner = if @rng.below(12) == 0 { owner_count } else { @rng.below(owner_count) }
-  Job { number: @rng.below(key_count), owner, deadline: @rng.below(key_count), parent: @any_id() }
+fn Trial.any_record(edit self, like: L.Record? = none) -> L.Record {
+  parent = @any_id()
+  @draw(edit @rng, parent, like)
 }
 
 // Returns whether the call was made. It has to be refused exactly if there's a reason, and for one
@@ -80,17 +130,17 @@ fn accepts(reasons: [Refusal], call: fn() fails Refusal) -> Bool {
 }
 
 fn Trial.add(edit self) {
-  job = @any_job()
+  record = @any_record()
   collections = List.filled_by(@rng.below(4), _ => @any_collection())
-  var reasons = List<Refusal>(), added: Id<Jobs>? = none
-  if @model.jobs.size == room { reasons.push(:full) }
+  var reasons = List<Refusal>(), added: Id<L>? = none
+  if @model.records.size == room { reasons.push(:full) }
   for i, to in collections {
-    reasons += @model.objections(job, collections[..i], to, none)
+    reasons += @model.objections(record, collections[..i], to, none)
   }
 
-  if accepts(reasons, () => added = @pool.add(job, collections)) and added is some(id) {
-    expect not @model.jobs.has(id) and not @removed.has(id)
-    @model.add(id, job, collections)
+  if accepts(reasons, () => added = @pool.add(record, collections)) and added is some(id) {
+    expect not @model.records.has(id) and not @removed.has(id)
+    @model.add(id, record, collections)
   }
 }
 
@@ -100,16 +150,16 @@ fn Trial.remove(edit self) {
   @removed.push(id)
 }
 
-fn Trial.join(edit self, leaving: Jobs?) {
+fn Trial.join(edit self, leaving: L?) {
   id = @any_id()
   to = @any_collection()
-  positions: [Position<Jobs>; 4] = [:back, :front, :before(@any_id()), :after(@any_id())]
+  positions: [Position<L>; 4] = [:back, :front, :before(@any_id()), :after(@any_id())]
   at = positions[if is_tree(to) { 0 } else { @rng.below(4) }]
   var reasons: List<Refusal> = [:removed]
-  if @model.jobs.get(id) is some(job) {
+  if @model.records.get(id) is some(record) {
     held = @model.collections_of(id)
-    reasons = @model.objections(job, held.filter(other => other != leaving), to, id)
-    if leaving is some(from) and not held.has(from) { reasons.push(:not_in(Int(from))) }
+    reasons = @model.objections(record, held.filter(other => other != leaving), to, id)
+    if leaving is some(from) and not held.has(from) { reasons.push(:not_in(position_of(from))) }
     if @model.is_bad_position(id, to, at) { reasons.push(:bad_neighbor) }
   }
 
@@ -133,20 +183,19 @@ fn Trial.leave(edit self) {
 
 fn Trial.set(edit self) {
   id = @any_id()
-  var job = @any_job(), reasons: List<Refusal> = [:removed]
-  if @model.jobs.get(id) is some(was) {
-    if @rng.below(2) == 0 { job.number = was.number }
-    if @rng.below(2) == 0 { job.deadline = was.deadline }
-    reasons = @model.collections_of(id).flat_map(to => @model.objections(job, [], to, id))
+  record = @any_record(like: @model.records.get(id))
+  var reasons: List<Refusal> = [:removed]
+  if @model.records.has(id) {
+    reasons = @model.collections_of(id).flat_map(to => @model.objections(record, [], to, id))
   }
 
-  if accepts(reasons, () => @pool.set(id, job)) { @model.set(id, job) }
+  if accepts(reasons, () => @pool.set(id, record)) { @model.set(id, record) }
 }
 
 fn Trial.reopen_cursor(edit self) {
   number = @rng.below(cursor_count)
   if @cursors.swap_remove(number) is some(cursor) { @pool.close_cursor(cursor) }
-  row = all_rows()[@rng.below(all_rows().size)]
+  row = all_rows<L>()[@rng.below(all_rows<L>().size)]
   id = @any_id()
   if @model.members(row).has(id) {
     @cursors[number] = @pool.open_cursor_at(id, row.0) else panic("it's a member")
@@ -169,15 +218,15 @@ fn Trial.compare(edit self) {
   for number, cursor in @cursors { expect @pool.current(cursor) == @model.current(number) }
 
   id = @any_id()
-  expect @pool.get(id) == @model.jobs.get(id)
+  expect @pool.get(id) == @model.records.get(id)
   held = @model.collections_of(id)
-  for collection in Jobs.all { expect @pool.is_in(id, collection) == held.has(collection) }
+  for collection in L.cases { expect @pool.is_in(id, collection) == held.has(collection) }
 
-  key = @rng.below(key_count)
-  for (collection, group) in all_rows() {
+  probe = @any_record()
+  for (collection, group) in all_rows<L>() {
     ids = @model.members((collection, group))
     expect @pool.members(collection, group).list()
-      == ids.map(member => (member, @model.jobs[member]))
+      == ids.map(member => (member, @model.records[member]))
     expect @pool.count(collection, group) == ids.size
     expect @pool.first(collection, group) == ids.first()
       and @pool.last(collection, group) == ids.last()
@@ -187,7 +236,8 @@ fn Trial.compare(edit self) {
     }
 
     if not is_tree(collection) { continue }
-    keyed = ids.map(member => (member, key_of(collection, @model.jobs[member])))
+    key = collection.key(probe)
+    keyed = ids.map(member => (member, collection.key(@model.records[member])))
     expect @pool.find(collection, key) == keyed.first_where(pair => pair.1 == key)?.0
     expect @pool.first_at_least(collection, key) == keyed.first_where(pair => pair.1 >= key)?.0
     expect @pool.last_at_most(collection, key) == keyed.last_where(pair => pair.1 <= key)?.0

@@ -1,6 +1,7 @@
 // The layout that most of the tests use.
 
 import intrusive { Id, Kind, Layout, Pool }
+import ./model { Sample }
 
 pub data Job { number: Int, owner: Int = 0, deadline: Int = 0, parent: Id<Jobs>? = none }
 pub type Jobs = ready | blocked | sleeping | owned | by_deadline | by_number
@@ -26,6 +27,8 @@ pub Jobs is Layout {
 
   fn group(self, job: Job) -> Int { job.owner }
 }
+
+pub Jobs is Sample { cases = Jobs.all.list() }
 
 // The numbers of a collection's jobs, in order.
 pub fn numbers(pool: Pool<Jobs>, collection: Jobs, group: Int? = none) -> List<Int> {

@@ -1,101 +1,109 @@
-// A plain version of a pool of Jobs: a Map of records, and a List for each list or tree. It shares
-// no code with the package.
+// A plain version of a pool: a Map of records, and a List for each list or tree. It reads the
+// layout's declaration, and shares no code with the package.
 
-import intrusive { Id, Position, Refusal }
-import ./jobs { Job, Jobs, owner_count }
+import intrusive { Id, Layout, Position, Refusal }
 
-// A collection, and the owner if it's `owned`.
-pub type Row = (Jobs, Int?)
+// A layout that can be tried against the model.
+pub trait Sample: Key { const cases: List<Self> }
+
+// A collection, and the group if its kind is `lists(n)`.
+pub type Row<L> = (L, Int?)
 
 // When a cursor's record leaves, a ghost with the same key stays behind for the cursor.
-type Holder = record(Id<Jobs>) | ghost(cursor: Int)
-data Entry { holder: Holder, key: Int }
+type Holder<L> = record(Id<L>) | ghost(cursor: Int)
+data Entry<L: Layout> { holder: Holder<L>, key: L.Key? }
 
 // `on` is none before the first step.
-data Finger { row: Row, on: Holder? }
+data Finger<L> { row: Row<L>, on: Holder<L>? }
 
-pub type Model {
-  pub readonly jobs: Map<Id<Jobs>, Job> = Map(),
-  rows: Map<Row, List<Entry>>,
-  fingers: Map<Int, Finger> = Map(),
+pub type Model<L: Sample + Layout> {
+  pub readonly records: Map<Id<L>, L.Record> = Map(),
+  rows: Map<Row<L>, List<Entry<L>>>,
+  fingers: Map<Int, Finger<L>> = Map(),
 }
 
-pub fn all_rows() -> List<Row> {
-  var rows = List<Row>()
-  for collection in Jobs.all {
-    if collection != :owned { rows.push((collection, none)) }
-  }
-
-  for owner in 0..owner_count { rows.push((:owned, owner)) }
-  rows
-}
-
-pub fn is_tree(collection: Jobs) -> Bool { collection is :sleeping | :by_deadline | :by_number }
-
-pub fn key_of(collection: Jobs, job: Job) -> Int {
-  match collection {
-    :sleeping | :by_deadline => job.deadline
-    :by_number => job.number
-    :ready | :blocked | :owned => 0
-  }
-}
-
-fn is_a_state(collection: Jobs) -> Bool { collection is :ready | :blocked | :sleeping }
-
-fn row_of(collection: Jobs, job: Job) -> Row {
-  (collection, if collection == :owned { job.owner } else { none })
-}
-
-pub fn Model.new() -> Model {
-  Model { rows: Map.of(all_rows(), row => (row, List<Entry>())) }
-}
-
-pub fn Model.members(self, row: Row) -> List<Id<Jobs>> {
-  @rows[row].filter_map(entry => if entry.holder is :record(id) { id } else { none })
-}
-
-pub fn Model.collections_of(self, id: Id<Jobs>) -> List<Jobs> {
-  all_rows().filter(row => @members(row).has(id)).map(row => row.0)
-}
-
-// All the reasons why a job that's in `held` can't join a collection.
-pub fn Model.objections(self, job: Job, held: [Jobs], to: Jobs, id: Id<Jobs>?) -> List<Refusal> {
-  var reasons = List<Refusal>()
-  for other in held {
-    if other == to {
-      reasons.push(:already_in(Int(to)))
-    } else if is_a_state(other) and is_a_state(to) {
-      reasons.push(:excluded_by(Int(other)))
+pub fn all_rows<L: Sample + Layout>() -> List<Row<L>> {
+  var rows = List<Row<L>>()
+  for collection in L.cases {
+    if collection.kind() is :lists(count) {
+      for group in 0..Int(count) { rows.push((collection, group)) }
+    } else {
+      rows.push((collection, none))
     }
   }
 
-  if not @rows.has(row_of(to, job)) { reasons.push(:no_such_group(Int(to), job.owner)) }
-  for other in @members((:by_number, none)) {
-    if to == :by_number and other != id and @jobs[other].number == job.number {
-      reasons.push(:duplicate_key(Int(to)))
+  rows
+}
+
+pub fn is_tree<L: Layout>(collection: L) -> Bool { collection.kind() is :tree | :unique_tree }
+
+pub fn position_of<L: Sample>(collection: L) -> Int {
+  L.cases.find(collection) else panic("it's one of the cases")
+}
+
+fn key_of<L: Layout>(collection: L, record: L.Record) -> L.Key? {
+  if is_tree(collection) { collection.key(record) } else { none }
+}
+
+fn row_of<L: Layout>(collection: L, record: L.Record) -> Row<L> {
+  (collection, if collection.kind() is :lists(_) { collection.group(record) } else { none })
+}
+
+pub fn Model.new() -> Model<L> {
+  Model { rows: Map.of(all_rows<L>(), row => (row, List<Entry<L>>())) }
+}
+
+pub fn Model.members(self, row: Row<L>) -> List<Id<L>> {
+  @rows[row].filter_map(entry => if entry.holder is :record(id) { id } else { none })
+}
+
+pub fn Model.collections_of(self, id: Id<L>) -> List<L> {
+  all_rows<L>().filter(row => @members(row).has(id)).map(row => row.0)
+}
+
+// All the reasons why a record that's in `held` can't join a collection.
+pub fn Model.objections(self, record: L.Record, held: [L], to: L, id: Id<L>?) -> List<Refusal> {
+  var reasons = List<Refusal>()
+  for other in held {
+    if other == to {
+      reasons.push(:already_in(position_of(to)))
+    } else if L.exclusive.any(set => set.has(other) and set.has(to)) {
+      reasons.push(:excluded_by(position_of(other)))
+    }
+  }
+
+  if not @rows.has(row_of(to, record)) {
+    reasons.push(:no_such_group(position_of(to), to.group(record)))
+  }
+
+  if to.kind() == :unique_tree {
+    for other in @members((to, none)) {
+      if other != id and to.key(@records[other]) == to.key(record) {
+        reasons.push(:duplicate_key(position_of(to)))
+      }
     }
   }
 
   reasons
 }
 
-pub fn Model.is_bad_position(self, id: Id<Jobs>, to: Jobs, at: Position<Jobs>) -> Bool {
+pub fn Model.is_bad_position(self, id: Id<L>, to: L, at: Position<L>) -> Bool {
   :before(neighbor) | :after(neighbor) = at else return false
-  row = row_of(to, @jobs[id])
+  row = row_of(to, @records[id])
   neighbor == id or not @rows.has(row) or not @members(row).has(neighbor)
 }
 
-fn Model.index_of(self, row: Row, holder: Holder) -> Int {
+fn Model.index_of(self, row: Row<L>, holder: Holder<L>) -> Int {
   @rows[row].find_where(entry => entry.holder == holder) else panic("it's in the row")
 }
 
-pub fn Model.add(edit self, id: Id<Jobs>, job: Job, collections: [Jobs]) {
-  @jobs[id] = job
+pub fn Model.add(edit self, id: Id<L>, record: L.Record, collections: [L]) {
+  @records[id] = record
   for collection in collections { @join(id, collection, :back) }
 }
 
-pub fn Model.join(edit self, id: Id<Jobs>, to: Jobs, at: Position<Jobs>) {
-  row = row_of(to, @jobs[id])
+pub fn Model.join(edit self, id: Id<L>, to: L, at: Position<L>) {
+  row = row_of(to, @records[id])
   index = match at {
     :back => @rows[row].size
     :front => 0
@@ -103,12 +111,14 @@ pub fn Model.join(edit self, id: Id<Jobs>, to: Jobs, at: Position<Jobs>) {
     :after(neighbor) => @index_of(row, :record(neighbor)) + 1
   }
 
-  @rows[row].insert(index, Entry { holder: :record(id), key: key_of(to, @jobs[id]) })
-  @rows[row].sort_by(entry => entry.key)
+  @rows[row].insert(index, Entry { holder: :record(id), key: key_of(to, @records[id]) })
+  if is_tree(to) {
+    @rows[row].sort_by(entry => entry.key else panic("it's in a tree"))
+  }
 }
 
-pub fn Model.leave(edit self, id: Id<Jobs>, from: Jobs) {
-  row = row_of(from, @jobs[id])
+pub fn Model.leave(edit self, id: Id<L>, from: L) {
+  row = row_of(from, @records[id])
   index = @index_of(row, :record(id))
   entry = @rows[row].remove(index)
   for cursor in @fingers.keys() {
@@ -119,29 +129,29 @@ pub fn Model.leave(edit self, id: Id<Jobs>, from: Jobs) {
   }
 }
 
-pub fn Model.remove(edit self, id: Id<Jobs>) -> Job? {
+pub fn Model.remove(edit self, id: Id<L>) -> L.Record? {
   for collection in @collections_of(id) { @leave(id, collection) }
-  @jobs.swap_remove(id)
+  @records.swap_remove(id)
 }
 
-pub fn Model.set(edit self, id: Id<Jobs>, job: Job) {
-  was = @jobs[id]
+pub fn Model.set(edit self, id: Id<L>, record: L.Record) {
+  was = @records[id]
   moved = @collections_of(id)
-    .filter(c => (row_of(c, was), key_of(c, was)) != (row_of(c, job), key_of(c, job)))
+    .filter(c => (row_of(c, was), key_of(c, was)) != (row_of(c, record), key_of(c, record)))
   for collection in moved { @leave(id, collection) }
-  @add(id, job, moved)
+  @add(id, record, moved)
 }
 
-pub fn Model.open(edit self, cursor: Int, row: Row, on: Id<Jobs>?) {
+pub fn Model.open(edit self, cursor: Int, row: Row<L>, on: Id<L>?) {
   @forget_ghost(cursor)
-  @fingers[cursor] = Finger { row, on: on.map(id => Holder.record(id)) }
+  @fingers[cursor] = Finger { row, on: on.map(id => Holder<L>.record(id)) }
 }
 
-pub fn Model.current(self, cursor: Int) -> Id<Jobs>? {
+pub fn Model.current(self, cursor: Int) -> Id<L>? {
   if @fingers[cursor].on is some(:record(id)) { id } else { none }
 }
 
-pub fn Model.step(edit self, cursor: Int, is_forward: Bool) -> Id<Jobs>? {
+pub fn Model.step(edit self, cursor: Int, is_forward: Bool) -> Id<L>? {
   finger = @fingers[cursor]
   var holders = @rows[finger.row].map(entry => entry.holder)
   if not is_forward { holders.reverse() }
