@@ -1,0 +1,85 @@
+// The calls that README.md and NOTES.md say will panic.
+
+import intrusive { Kind, Layout, Pool, Position, Refusal }
+import runtime
+import sim
+import tasks
+import ./jobs { Job, Jobs, owner_count }
+
+// Makes a call on a copy of the pool. Returns the message that it panicked with, if it did.
+fn panic_of<L: Layout>(pool: Pool<L>, call: concurrent fn(edit Pool<L>) fails Refusal) -> Text? {
+  sim.allow_panics(1)
+  tasks.isolated(() => {
+    var scratch = copy pool
+    call(edit scratch)
+  }) catch tasks.StopReport { reason: :panic, .. } {
+    return runtime.last_stop()?.message
+  }
+
+  none
+}
+
+test "a tree can't be given a position" {
+  var pool = Pool<Jobs>.new(9)
+  tree = each(Jobs.by_deadline, Jobs.by_number)
+  member = pool.add(Job { number: 1 }, [tree])
+  id = pool.add(Job { number: 2 }, [:ready])
+  at = each(Position<Jobs>.front, :before(member), :after(member))
+  message = "a tree can't be given a position"
+  expect panic_of(pool, (edit jobs) => jobs.join(id, tree, at)) == message
+  expect panic_of(pool, (edit jobs) => jobs.move(id, :ready, tree, at)) == message
+}
+
+test "a list can't be searched by key, even if it's empty" {
+  pool = Pool<Jobs>.new(9)
+  list = each(Jobs.ready, Jobs.owned)
+  message = "only a tree can be searched by key"
+  expect panic_of(pool, (edit jobs) => _ = jobs.find(list, 0)) == message
+  expect panic_of(pool, (edit jobs) => _ = jobs.first_at_least(list, 0)) == message
+  expect panic_of(pool, (edit jobs) => _ = jobs.last_at_most(list, 0)) == message
+}
+
+test "a call needs a group that the collection has, and no group if it has none" {
+  pool = Pool<Jobs>.new(9)
+  cases: List<(Jobs, Int?, Text?)> = [
+    (:ready, 0, "only a collection whose kind is lists(n) has groups"),
+    (:by_number, 0, "only a collection whose kind is lists(n) has groups"),
+    (:owned, none, "a collection whose kind is lists(n) needs a group"),
+    (:owned, -1, "the collection doesn't have this group"),
+    (:owned, owner_count, "the collection doesn't have this group"),
+    (:owned, owner_count - 1, none),
+  ]
+  (collection, group, message) = each(cases)
+  expect panic_of(pool, (edit jobs) => _ = jobs.count(collection, group)) == message
+  expect panic_of(pool, (edit jobs) => _ = jobs.first(collection, group)) == message
+  expect panic_of(pool, (edit jobs) => _ = jobs.last(collection, group)) == message
+  expect panic_of(pool, (edit jobs) => _ = jobs.members(collection, group)) == message
+  expect panic_of(pool, (edit jobs) => _ = jobs.open_cursor(collection, group)) == message
+  expect panic_of(pool, (edit jobs) => jobs.walk(collection, group, (edit _, _) => {})) == message
+}
+
+type Unfinished = sorted | unique | grouped
+
+Unfinished is Layout {
+  Record = Int
+
+  fn kind(self) -> Kind {
+    match self {
+      :sorted => :tree
+      :unique => :unique_tree
+      :grouped => :lists(2)
+    }
+  }
+}
+
+test "a layout that lacks `key` or `group` panics when the first record joins" {
+  var pool = Pool<Unfinished>.new(9)
+  id = pool.add(1)
+  (collection, message) = each(
+    (Unfinished.sorted, "a layout that has a tree has to define `key`"),
+    (Unfinished.unique, "a layout that has a tree has to define `key`"),
+    (Unfinished.grouped, "a layout that has `lists(n)` has to define `group`"),
+  )
+  expect panic_of(pool, (edit numbers) => numbers.join(id, collection)) == message
+  expect panic_of(pool, (edit numbers) => _ = numbers.add(2, [collection])) == message
+}
