@@ -4,7 +4,10 @@
 //
 // A link is a slot's number, in as few bytes as the capacity allows.
 
+part proofs/bytes
+
 import ./packed { Packed }
+import ./proofs/tables { Table }
 
 pub type Slot = u32
 
@@ -26,7 +29,35 @@ const states_at = 4
 const next_vacant = 0
 
 // Where a collection's state and links are in each slot.
-pub type Fields { pub readonly collection: Offset, links_at: Offset, width: Width }
+pub type Fields {
+  pub readonly collection: Offset,
+  pub readonly first_link: ProofOnly<Offset>,
+  links_at: Offset,
+  width: Width,
+}
+
+// What never changes about some Slots.
+pub data Shape {
+  capacity: u32,
+  collection_count: Size,
+  link_count: Size,
+  record_size: Size,
+  width: Width,
+  links_at: Offset,
+}
+
+// Whether slots of this shape have the collection's state, and this many of its links.
+pub spec fn Fields.fit(self, shape: Shape, link_count: Int) -> Bool {
+  @collection < shape.collection_count
+    and @first_link + link_count <= shape.link_count
+    and @are_placed_for(shape)
+}
+
+spec fn Fields.are_placed_for(self, shape: Shape) -> Bool {
+  opaque
+
+  @width == shape.width and @links_at == shape.links_at + @first_link * shape.width
+}
 
 // Gives `body` its own copy for each width, so that it doesn't test the width at every link.
 pub inline fn Fields.specialize<R>(self, body: fn(Fields) -> R) -> R {
@@ -49,6 +80,24 @@ pub type Slots {
   // The slots above this one have never been used, so they aren't in the vacant chain.
   pub readonly highest_used: Slot = nil,
   first_vacant: Slot = nil,
+  pub readonly shape: ProofOnly<Shape>,
+  // What was last written to each field of each slot. The claims below say that a read returns
+  // that, so no write disturbs another field, and other proofs needn't look at the bytes.
+  pub readonly generations: ProofOnly<Table<Slot, u32>> = proof_only(Table.filled(0)),
+  pub readonly states: ProofOnly<Table<(Slot, Int), State>> = proof_only(Table.filled(0)),
+  pub readonly links: ProofOnly<Table<(Slot, Int), Slot>> = proof_only(Table.filled(nil)),
+  pub readonly records: ProofOnly<Table<Slot, List<u8>>>,
+}
+
+// `==` can't compare proof-only fields.
+pub Slots is Equal {
+  fn equals(self, other: Slots) -> Bool {
+    (@capacity, @width, @stride) == (other.capacity, other.width, other.stride)
+      and (@links_at, @record_at) == (other.links_at, other.record_at)
+      and (@size, @highest_used) == (other.size, other.highest_used)
+      and @first_vacant == other.first_vacant
+      and @bytes == other.bytes
+  }
 }
 
 // A link has to hold each number from 0 to the capacity.
@@ -67,25 +116,54 @@ fn width_for(capacity: u32) -> Width {
   }
 }
 
-pub fn Slots.new(capacity: u32, collection_count: Int, link_count: Int, record_size: Int) -> Slots {
+pub fn Slots.new(
+  capacity: u32,
+  collection_count: Size,
+  link_count: Size,
+  record_size: Size,
+) -> Slots {
+  claim result.is_valid()
+  claim result.shape
+    == Shape { ..result.shape, capacity, collection_count, link_count, record_size }
+
   width = width_for(capacity)
   links_at: Offset = states_at + collection_count.ceil_div(4)
   record_at: Offset = links_at + link_count * width
   stride: Offset = record_at + record_size
   bytes = List.filled((Int(capacity) + 1) * stride, u8(0))
-  Slots { bytes, capacity, width, stride, links_at, record_at }
+  Slots {
+    bytes,
+    capacity,
+    width,
+    stride,
+    links_at,
+    record_at,
+    shape: proof_only(
+      Shape { capacity, collection_count, link_count, record_size, width, links_at }
+    ),
+    records: proof_only(Table.filled(repeated_byte(0, record_size))),
+  }
 }
 
 inline fn Slots.start(self, slot: Slot) -> Int { Int(slot) * @stride }
+
+pub spec fn Slots.has(self, slot: Slot) -> Bool { @is_valid() and slot <= @shape.capacity }
 
 pub fn Slots.is_full(self) -> Bool { @size == @capacity }
 
 // Counts the times that the slot has been filled or vacated, so it's odd while there's a record in
 // it. It wraps, since retiring a busy slot would shrink the pool.
-pub inline fn Slots.generation(self, slot: Slot) -> u32 { @bytes.load_le32(@start(slot)) }
+pub inline fn Slots.generation(self, slot: Slot) -> u32 {
+  claim if @has(slot) { result == @generations.at(slot) }
+
+  @bytes.load_le32(@start(slot))
+}
 
 inline fn Slots.advance_generation(edit self, slot: Slot) {
+  claim if (old self).has(slot) { @is_valid() }
+
   @bytes.store_le32(@start(slot), @generation(slot) +% 1)
+  @generations = proof_only(@generations.with_entry(slot, @generations.at(slot) +% 1))
 }
 
 pub fn Slots.is_filled(self, slot: Slot) -> Bool { @generation(slot) % 2 == 1 }
@@ -116,32 +194,80 @@ pub inline fn Slots.vacate(edit self, slot: Slot) {
   @size -= 1
 }
 
+pub spec fn Slots.record_at<R: Packed>(self, slot: Slot) -> R? { unpacked<R>(@records.at(slot)) }
+
+spec fn unpacked<R: Packed>(bytes: [u8]) -> R? {
+  opaque
+
+  if bytes.size == R.size { R.load(bytes, 0) } else { none }
+}
+
 // Slicing first leaves one bounds test, however many fields the record has.
 pub inline fn Slots.record<R: Packed>(self, slot: Slot) -> R {
+  claim if @has(slot) and R.size == @shape.record_size {
+    identical(@record_at<R>(slot), some(result))
+  }
+
   at = @start(slot) + @record_at
   R.load(@bytes[at..at + R.size], 0)
 }
 
 pub inline fn Slots.set_record<R: Packed>(edit self, slot: Slot, record: R) {
+  claim if (old self).has(slot) and R.size == @shape.record_size { @is_valid() }
+  claim identical(@record_at<R>(slot), some(record))
+  claim every other: Slot {
+    other == slot or @records.at(other) == (old @records).at(other)
+  }
+
   at = @start(slot) + @record_at
   record.store(edit @bytes[at..at + R.size], 0)
+  @records = proof_only(@records.with_entry(slot, @bytes[at..at + R.size]))
 }
 
 pub inline fn Slots.fields(self, collection: Offset, first_link: Offset) -> Fields {
-  Fields { collection, links_at: @links_at + first_link * @width, width: @width }
+  claim if @is_valid() { result.are_placed_for(@shape) }
+
+  Fields {
+    collection,
+    first_link: proof_only(first_link),
+    links_at: @links_at + first_link * @width,
+    width: @width,
+  }
 }
 
 pub inline fn Slots.state(self, slot: Slot, collection: Offset) -> State {
+  claim if @has(slot) and collection < @shape.collection_count {
+    result == @states.at((slot, collection))
+  }
+
   (@bytes[@start(slot) + states_at + collection / 4] >> (collection % 4 * 2)) & 3
 }
 
 pub inline fn Slots.set_state(edit self, slot: Slot, collection: Offset, state: State) {
-  shift = collection % 4 * 2
+  claim if (old self).has(slot) and collection < @shape.collection_count { @is_valid() }
+  claim identical(@states, (old @states).with_entry((slot, collection), state))
+
   edit byte = @bytes[@start(slot) + states_at + collection / 4]
-  byte = (byte & ~(u8(3) << shift)) | (state << shift)
+  byte = with_state(byte, collection % 4, state)
+  @states = proof_only(@states.with_entry((slot, collection), state))
+}
+
+// A byte holds four states.
+inline fn with_state(byte: u8, index: Int, state: State) -> u8 {
+  require 0 <= index < 4
+  claim every i in 0..4 {
+    state_in(result, i) == if i == index { state } else { state_in(byte, i) }
+  }
+
+  shift = index * 2
+  (byte & ~(u8(3) << shift)) | (state << shift)
 }
 
 pub inline fn Slots.link(self, slot: Slot, fields: Fields, link: Offset) -> Slot {
+  claim if @has(slot) and fields.fit(@shape, link + 1) {
+    result == @links.at((slot, fields.first_link + link))
+  }
+
   at = @start(slot) + fields.links_at + link * fields.width
   match fields.width {
     1 => @bytes[at]
@@ -152,6 +278,9 @@ pub inline fn Slots.link(self, slot: Slot, fields: Fields, link: Offset) -> Slot
 }
 
 pub inline fn Slots.set_link(edit self, slot: Slot, fields: Fields, link: Offset, target: Slot) {
+  claim if (old self).has(slot) and fields.fit(@shape, link + 1) { @is_valid() }
+  claim identical(@links, (old @links).with_entry((slot, fields.first_link + link), target))
+
   at = @start(slot) + fields.links_at + link * fields.width
   match fields.width {
     1 => @bytes[at] = u8(target)
@@ -162,6 +291,8 @@ pub inline fn Slots.set_link(edit self, slot: Slot, fields: Fields, link: Offset
     }
     else => @bytes.store_le32(at, target)
   }
+
+  @links = proof_only(@links.with_entry((slot, fields.first_link + link), target))
 }
 
 // Starts to load a slot that may be needed soon. A pool with narrow links is likely to be in the

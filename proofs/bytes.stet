@@ -1,0 +1,66 @@
+// How the tables in `Slots` relate to its bytes.
+
+part of slots
+
+// The bytes hold just what the tables say.
+pub spec fn Slots.is_valid(self) -> Bool {
+  opaque
+
+  @has_its_shape() and every slot: Slot {
+    if slot <= @capacity { @matches_tables(slot) }
+  }
+}
+
+spec fn Slots.has_its_shape(self) -> Bool {
+  @capacity == @shape.capacity
+    and @width == @shape.width
+    and @links_at == @shape.links_at
+    and @shape.collection_count <= (@links_at - states_at) * 4
+    and @record_at == @links_at + @shape.link_count * @width
+    and @stride == @record_at + @shape.record_size
+    and @bytes.size == (@capacity + 1) * @stride
+}
+
+spec fn Slots.matches_tables(self, slot: Slot) -> Bool {
+  @generations.at(slot) == number_at(@bytes, @start_of(slot), 4)
+    and (every c in 0..@shape.collection_count { @states.at((slot, c)) == @stored_state(slot, c) })
+    and (every n in 0..@shape.link_count { @links.at((slot, n)) == @stored_link(slot, n) })
+    and @records.at(slot) == @stored_record(slot)
+}
+
+spec fn Slots.start_of(self, slot: Slot) -> Int { slot * @stride }
+
+spec fn Slots.stored_state(self, slot: Slot, collection: Int) -> Int {
+  require collection >= 0
+
+  state_in(byte_at(@bytes, @start_of(slot) + states_at + collection / 4), collection % 4)
+}
+
+spec fn state_in(byte: u8, index: Int) -> Int {
+  opaque
+
+  require 0 <= index < 4
+
+  (byte >> (index * 2)) & 3
+}
+
+spec fn Slots.stored_link(self, slot: Slot, link: Int) -> Int {
+  number_at(@bytes, @start_of(slot) + @links_at + link * @width, @width)
+}
+
+spec fn Slots.stored_record(self, slot: Slot) -> [u8] {
+  from = @start_of(slot) + @record_at
+  to = @start_of(slot) + @stride
+  if 0 <= from <= to <= @bytes.size { @bytes[from..to] } else { [] }
+}
+
+spec fn byte_at(bytes: [u8], at: Int) -> u8 {
+  if 0 <= at < bytes.size { bytes[at] } else { 0 }
+}
+
+spec fn number_at(bytes: [u8], at: Int, width: Width) -> Int {
+  Int(byte_at(bytes, at))
+    + (if width > 1 { Int(byte_at(bytes, at + 1)) * 0x100 } else { 0 })
+    + (if width > 2 { Int(byte_at(bytes, at + 2)) * 0x1_0000 } else { 0 })
+    + (if width > 3 { Int(byte_at(bytes, at + 3)) * 0x100_0000 } else { 0 })
+}
