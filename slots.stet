@@ -7,6 +7,7 @@
 part proofs/bytes
 
 import ./packed { Packed }
+import ./proofs/orders { Order }
 import ./proofs/tables { Table }
 
 pub type Slot = u32
@@ -80,6 +81,7 @@ pub type Slots {
   // The slots above this one have never been used, so they aren't in the vacant chain.
   pub readonly highest_used: Slot = nil,
   first_vacant: Slot = nil,
+  vacant: ProofOnly<Order> = proof_only(Order.empty()),
   pub readonly shape: ProofOnly<Shape>,
   // What was last written to each field of each slot. The claims below say that a read returns
   // that, so no write disturbs another field, and other proofs needn't look at the bytes.
@@ -122,7 +124,9 @@ pub fn Slots.new(
   link_count: Size,
   record_size: Size,
 ) -> Slots {
-  claim result.is_valid()
+  claim if collection_count > 0 and link_count > 0 { result.is_valid() }
+  claim result.size == 0 and every slot: Slot { not result.holds(slot) }
+  claim every slot: Slot, collection: Int { result.states.at((slot, collection)) == 0 }
   claim result.shape
     == Shape { ..result.shape, capacity, collection_count, link_count, record_size }
 
@@ -147,20 +151,27 @@ pub fn Slots.new(
 
 inline fn Slots.start(self, slot: Slot) -> Int { Int(slot) * @stride }
 
-pub spec fn Slots.has(self, slot: Slot) -> Bool { @is_valid() and slot <= @shape.capacity }
+pub spec fn Slots.holds(self, slot: Slot) -> Bool { @generations.at(slot) % 2 == 1 }
+
+// Whether other modules may read and write this slot's states and links.
+pub spec fn Slots.can_use(self, slot: Slot) -> Bool {
+  @is_valid() and (slot == nil or @holds(slot))
+}
+
+spec fn Slots.has(self, slot: Slot) -> Bool { @matches_tables() and slot <= @capacity }
 
 pub fn Slots.is_full(self) -> Bool { @size == @capacity }
 
 // Counts the times that the slot has been filled or vacated, so it's odd while there's a record in
 // it. It wraps, since retiring a busy slot would shrink the pool.
 pub inline fn Slots.generation(self, slot: Slot) -> u32 {
-  claim if @has(slot) { result == @generations.at(slot) }
+  claim if @is_valid() and slot <= @capacity { result == @generations.at(slot) }
 
   @bytes.load_le32(@start(slot))
 }
 
 inline fn Slots.advance_generation(edit self, slot: Slot) {
-  claim if (old self).has(slot) { @is_valid() }
+  claim if (old self).has(slot) { @matches_tables() }
 
   @bytes.store_le32(@start(slot), @generation(slot) +% 1)
   @generations = proof_only(@generations.with_entry(slot, @generations.at(slot) +% 1))
@@ -171,6 +182,28 @@ pub fn Slots.is_filled(self, slot: Slot) -> Bool { @generation(slot) % 2 == 1 }
 // Returns a slot whose states are all 0.
 pub inline fn Slots.fill<R: Packed>(edit self, record: R) -> Slot {
   require @size < @capacity
+  claim if (old self).is_valid() and R.size == @shape.record_size {
+    @is_valid() and result != nil and not (old self).holds(result) and @holds(result)
+  }
+
+  claim @size == old @size + 1 and identical(@record_at<R>(result), some(record))
+  claim every other: Slot {
+    if other != result {
+      @generations.at(other) == (old @generations).at(other)
+        and @records.at(other) == (old @records).at(other)
+    }
+  }
+
+  slot = @take_vacant()
+  @set_record(slot, record)
+  slot
+}
+
+inline fn Slots.take_vacant(edit self) -> Slot {
+  require @size < @capacity
+  claim if (old self).is_valid() {
+    @is_valid() and result != nil and not (old self).holds(result) and @holds(result)
+  }
 
   var slot = @first_vacant
   if slot == nil {
@@ -178,19 +211,27 @@ pub inline fn Slots.fill<R: Packed>(edit self, record: R) -> Slot {
     slot = @highest_used
   } else {
     @first_vacant = @link(slot, @fields(0, 0), next_vacant)
+    @vacant = proof_only(@vacant.without(slot))
+    prove if (old self).is_valid() { @first_vacant == @vacant.at(0) }
   }
 
   @advance_generation(slot)
-  @set_record(slot, record)
   @size += 1
   slot
 }
 
 // The record has to have left every collection.
 pub inline fn Slots.vacate(edit self, slot: Slot) {
+  claim if (old self).is_valid() and (old self).holds(slot) { @is_valid() and not @holds(slot) }
+  claim @size == old @size - 1
+  claim every other: Slot {
+    other == slot or @generations.at(other) == (old @generations).at(other)
+  }
+
   @advance_generation(slot)
   @set_link(slot, @fields(0, 0), next_vacant, @first_vacant)
   @first_vacant = slot
+  @vacant = proof_only(@vacant.with_member(slot, 0))
   @size -= 1
 }
 
@@ -204,7 +245,7 @@ spec fn unpacked<R: Packed>(bytes: [u8]) -> R? {
 
 // Slicing first leaves one bounds test, however many fields the record has.
 pub inline fn Slots.record<R: Packed>(self, slot: Slot) -> R {
-  claim if @has(slot) and R.size == @shape.record_size {
+  claim if @can_use(slot) and R.size == @shape.record_size {
     identical(@record_at<R>(slot), some(result))
   }
 
@@ -213,7 +254,7 @@ pub inline fn Slots.record<R: Packed>(self, slot: Slot) -> R {
 }
 
 pub inline fn Slots.set_record<R: Packed>(edit self, slot: Slot, record: R) {
-  claim if (old self).has(slot) and R.size == @shape.record_size { @is_valid() }
+  claim if (old self).can_use(slot) and R.size == @shape.record_size { @is_valid() }
   claim identical(@record_at<R>(slot), some(record))
   claim every other: Slot {
     other == slot or @records.at(other) == (old @records).at(other)
@@ -236,15 +277,17 @@ pub inline fn Slots.fields(self, collection: Offset, first_link: Offset) -> Fiel
 }
 
 pub inline fn Slots.state(self, slot: Slot, collection: Offset) -> State {
-  claim if @has(slot) and collection < @shape.collection_count {
+  claim if @can_use(slot) and collection < @shape.collection_count {
     result == @states.at((slot, collection))
   }
 
-  (@bytes[@start(slot) + states_at + collection / 4] >> (collection % 4 * 2)) & 3
+  byte = @bytes[@start(slot) + states_at + collection / 4]
+  proof unfold state_in(byte, collection % 4)
+  (byte >> (collection % 4 * 2)) & 3
 }
 
 pub inline fn Slots.set_state(edit self, slot: Slot, collection: Offset, state: State) {
-  claim if (old self).has(slot) and collection < @shape.collection_count { @is_valid() }
+  claim if (old self).can_use(slot) and collection < @shape.collection_count { @is_valid() }
   claim identical(@states, (old @states).with_entry((slot, collection), state))
 
   edit byte = @bytes[@start(slot) + states_at + collection / 4]
@@ -264,7 +307,7 @@ inline fn with_state(byte: u8, index: Int, state: State) -> u8 {
 }
 
 pub inline fn Slots.link(self, slot: Slot, fields: Fields, link: Offset) -> Slot {
-  claim if @has(slot) and fields.fit(@shape, link + 1) {
+  claim if @can_use(slot) and fields.fit(@shape, link + 1) {
     result == @links.at((slot, fields.first_link + link))
   }
 
@@ -278,7 +321,9 @@ pub inline fn Slots.link(self, slot: Slot, fields: Fields, link: Offset) -> Slot
 }
 
 pub inline fn Slots.set_link(edit self, slot: Slot, fields: Fields, link: Offset, target: Slot) {
-  claim if (old self).has(slot) and fields.fit(@shape, link + 1) { @is_valid() }
+  claim if (old self).has(slot) and fields.fit(@shape, link + 1) { @matches_tables() }
+
+  claim if (old self).can_use(slot) and fields.fit(@shape, link + 1) { @is_valid() }
   claim identical(@links, (old @links).with_entry((slot, fields.first_link + link), target))
 
   at = @start(slot) + fields.links_at + link * fields.width

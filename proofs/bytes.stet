@@ -2,12 +2,38 @@
 
 part of slots
 
-// The bytes hold just what the tables say.
 pub spec fn Slots.is_valid(self) -> Bool {
   opaque
 
+  @matches_tables() and @tracks_vacancies()
+}
+
+// Each slot that has been used either holds a record or is in the vacant chain.
+spec fn Slots.tracks_vacancies(self) -> Bool {
+  @size + @vacant.size() == @highest_used
+    and @highest_used <= @capacity
+    and @shape.collection_count > 0
+    and @shape.link_count > 0
+    and @first_vacant == @vacant.at(0)
+    and (every slot: Slot {
+      if @holds(slot) { nil < slot <= @highest_used }
+    })
+    and (every slot: Slot {
+      @vacant.has(slot) == (nil < slot <= @highest_used and not @holds(slot))
+    })
+    and every slot: Slot {
+      if @vacant.has(slot) {
+        @links.at((slot, next_vacant)) == @vacant.at(@vacant.rank(slot) + 1)
+      }
+    }
+}
+
+// The bytes hold just what the tables say.
+spec fn Slots.matches_tables(self) -> Bool {
+  opaque
+
   @has_its_shape() and every slot: Slot {
-    if slot <= @capacity { @matches_tables(slot) }
+    if slot <= @capacity { @slot_matches_tables(slot) }
   }
 }
 
@@ -21,7 +47,7 @@ spec fn Slots.has_its_shape(self) -> Bool {
     and @bytes.size == (@capacity + 1) * @stride
 }
 
-spec fn Slots.matches_tables(self, slot: Slot) -> Bool {
+spec fn Slots.slot_matches_tables(self, slot: Slot) -> Bool {
   @generations.at(slot) == number_at(@bytes, @start_of(slot), 4)
     and (every c in 0..@shape.collection_count { @states.at((slot, c)) == @stored_state(slot, c) })
     and (every n in 0..@shape.link_count { @links.at((slot, n)) == @stored_link(slot, n) })
