@@ -66,7 +66,7 @@ pub Refusal is Shown {
 pub fn Pool.new(capacity: u32) -> Pool<L> {
   Pool {
     slots: Slots.new(capacity, L.count, plan<L>.link_count, L.Record.size),
-    chains: List.filled(plan<L>.chain_count, Chain {}),
+    chains: List.filled(plan<L>.chain_count, Chain.empty()),
   }
 }
 

@@ -1,7 +1,7 @@
 import random
 
 // A record here is just its key.
-type Tree { slots: Slots, fields: Fields, chain: Chain = Chain {} }
+type Tree { slots: Slots, fields: Fields, chain: Chain = Chain.empty() }
 
 fn Tree.new(capacity: u32) -> Tree {
   memory = Slots.new(capacity, 1, 3, 8)
