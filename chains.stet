@@ -2,6 +2,7 @@
 // chain, or n if its kind is `lists(n)`.
 
 import ./proofs/orders { Order }
+import ./proofs/tables { Numbers }
 import ./slots { Fields, Slot, Slots, nil }
 
 // Each algorithm is written once for both directions. A side is also an index, of a chain's ends
@@ -19,6 +20,11 @@ pub type Chain {
   pub root: Slot = nil,
   pub size: u32 = 0,
   members: ProofOnly<Order> = proof_only(Order.empty()),
+  // For the subtree under each member of a tree: its first rank, the one after its last, and its
+  // height.
+  pub starts: ProofOnly<Numbers> = proof_only(:zeros),
+  pub limits: ProofOnly<Numbers> = proof_only(:zeros),
+  pub heights: ProofOnly<Numbers> = proof_only(:zeros),
 }
 
 // `==` can't compare proof-only fields.

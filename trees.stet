@@ -1,11 +1,14 @@
 // AVL trees with parent links. They know nothing of keys: `find_gap` asks the caller which way to
 // go. A record never moves, so rebalancing only rewrites links.
 
-import ./chains { Chain, Gap, Side, backward, forward, opposite }
+part proofs/avl
+
+import ./chains { Chain, Gap, Side, are_marked, backward, beside, forward, opposite }
 import ./slots { Fields, Slot, Slots, State, nil }
 
 // A record's two children are its links 0 and 1, by side.
 const parent_link = 2
+const link_count = 3
 
 // A member's state says which of its subtrees is one level taller, if either is.
 const balanced: State = 3
@@ -32,12 +35,20 @@ pub inline fn find_gap(
   fields: Fields,
   is_before: fn(Slot) -> Bool,
 ) -> Gap {
+  claim if is_tree(slots, tree, fields) { result.is_at(tree.order(), result.rank_in(tree.order())) }
+  claim result.previous == nil or is_before(result.previous)
+  claim result.next == nil or not is_before(result.next)
+
   // Ids and deadlines mostly rise, so try the end first.
   last = tree.ends[forward]
   if last == nil or is_before(last) { return Gap { previous: last, next: nil } }
 
   var previous = nil, next = nil, slot = tree.root
   while slot != nil {
+    invariant previous == nil or is_before(previous)
+    invariant next == nil or not is_before(next)
+    invariant if is_tree(slots, tree, fields) { lies_between(tree, slot, previous, next) }
+
     // Loading both children lets the compiler choose without a branch, which would be mispredicted
     // half of the time.
     left = child_of(slots, fields, slot, backward)
@@ -55,11 +66,25 @@ pub inline fn find_gap(
 
 // The next record in the tree's order, or the previous one.
 pub inline fn neighbor(slots: Slots, fields: Fields, slot: Slot, side: Side) -> Slot {
+  claim every tree: Chain {
+    if is_in_order(slots, tree, fields) and tree.order().has(slot) {
+      result == beside(tree.order(), slot, side)
+    }
+  }
+
   child = child_of(slots, fields, slot, side)
   if child != nil { return furthest(slots, fields, child, opposite(side)) }
 
   var below = slot, above = parent_of(slots, fields, slot)
   while above != nil and child_of(slots, fields, above, side) == below {
+    invariant every tree: Chain {
+      if is_in_order(slots, tree, fields) and tree.order().has(slot) {
+        tree.order().has(below)
+          and above == linked_parent(slots, fields, below)
+          and edge_of(tree, below, side) == edge_of(tree, slot, side)
+      }
+    }
+
     below = above
     above = parent_of(slots, fields, above)
   }
@@ -68,8 +93,21 @@ pub inline fn neighbor(slots: Slots, fields: Fields, slot: Slot, side: Side) -> 
 }
 
 inline fn furthest(slots: Slots, fields: Fields, top: Slot, side: Side) -> Slot {
+  claim every tree: Chain {
+    if is_in_order(slots, tree, fields) and tree.order().has(top) {
+      tree.order().rank(result) == edge_of(tree, top, side)
+        and linked_child(slots, fields, result, side) == nil
+    }
+  }
+
   var slot = top
   loop {
+    invariant every tree: Chain {
+      if is_in_order(slots, tree, fields) and tree.order().has(top) {
+        tree.order().has(slot) and edge_of(tree, slot, side) == edge_of(tree, top, side)
+      }
+    }
+
     child = child_of(slots, fields, slot, side)
     if child == nil { return slot }
     slot = child

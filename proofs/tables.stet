@@ -26,3 +26,41 @@ pub spec fn Table.with_entry(self, key: K, value: V) -> Table<K, V> {
 
   Table { ..self, changed: @changed.with_entry(key, value) }
 }
+
+// Has a number for each slot, and can change many of them at once.
+pub spec type Numbers = zeros | changed(Numbers, u32, Int) | moved(Numbers, Int, Int)
+
+pub spec fn Numbers.at(self, slot: u32) -> Int {
+  opaque
+
+  match self {
+    :zeros => 0
+    :changed(rest, other, number) => if other == slot { number } else { rest.at(slot) }
+    :moved(rest, least, step) => if rest.at(slot) >= least {
+      rest.at(slot) + step
+    } else {
+      rest.at(slot)
+    }
+  }
+}
+
+pub spec fn Numbers.with_entry(self, slot: u32, number: Int) -> Numbers {
+  opaque
+
+  claim every other: u32 {
+    result.at(other) == if other == slot { number } else { @at(other) }
+  }
+
+  :changed(self, slot, number)
+}
+
+// Adds `step` to each number that's at least `least`.
+pub spec fn Numbers.shifted(self, least: Int, step: Int) -> Numbers {
+  opaque
+
+  claim every slot: u32 {
+    result.at(slot) == if @at(slot) >= least { @at(slot) + step } else { @at(slot) }
+  }
+
+  :moved(self, least, step)
+}
