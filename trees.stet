@@ -3,7 +3,10 @@
 
 part proofs/avl
 
-import ./chains { Chain, Gap, Side, are_marked, backward, beside, forward, opposite }
+import ./chains {
+  Chain, Gap, Side, are_marked, backward, beside, can_insert, forward, only_relinked, opposite,
+}
+import ./proofs/orders { Order }
 import ./slots { Fields, Slot, Slots, State, nil }
 
 // A record's two children are its links 0 and 1, by side.
@@ -115,25 +118,136 @@ inline fn furthest(slots: Slots, fields: Fields, top: Slot, side: Side) -> Slot 
 }
 
 pub fn insert(edit slots: Slots, edit tree: Chain, fields: Fields, slot: Slot, gap: Gap) {
-  fields.specialize(fixed => insert_leaf(edit slots, edit tree, fixed, slot, gap))
+  claim identical(
+    tree.order(),
+    (old tree).order().with_member(slot, gap.rank_in((old tree).order())),
+  )
+  claim if is_tree(old slots, old tree, fields)
+      and can_insert(old slots, (old tree).order(), slot, gap) {
+    is_tree(slots, tree, fields)
+      and only_relinked(old slots, slots, fields, link_count, tree.order())
+  }
+
+  fields.specialize(fixed => {
+    (parent, side) = attach_leaf(edit slots, edit tree, fixed, slot, gap)
+    balance_after_growth(edit slots, edit tree, fixed, parent, side)
+  })
 }
 
-inline fn insert_leaf(edit slots: Slots, edit tree: Chain, fields: Fields, slot: Slot, gap: Gap) {
+// Returns the parent and side of the subtree that grew.
+inline fn attach_leaf(
+  edit slots: Slots,
+  edit tree: Chain,
+  fields: Fields,
+  slot: Slot,
+  gap: Gap,
+) -> (Slot, Side) {
+  spec is_sound =
+    is_tree(old slots, old tree, fields) and can_insert(old slots, (old tree).order(), slot, gap)
+  claim if is_sound {
+    has_grown(slots, tree, fields, result.0, result.1)
+      and only_relinked(old slots, slots, fields, link_count, tree.order())
+  }
+
   if gap.previous == nil { tree.ends[backward] = slot }
   if gap.next == nil { tree.ends[forward] = slot }
-  tree.size += 1
+  tree.count_in(slot, gap)
 
   // Of two adjacent records, exactly one has no child on the side that faces the other.
+  proof one_faces_the_gap(slots, old tree, fields, gap)
   is_under_previous = gap.previous != nil and child_of(slots, fields, gap.previous, forward) == nil
-  var parent = if is_under_previous { gap.previous } else { gap.next }
-  var side: Side = Int(is_under_previous)
+  parent = if is_under_previous { gap.previous } else { gap.next }
+  side: Side = Int(is_under_previous)
+  spec rank = gap.rank_in((old tree).order())
+  proof if is_sound {
+    prove is_in_order(slots, old tree, fields) and is_balanced_except(slots, old tree, fields, nil)
+    prove (parent == nil) == (tree.root == nil)
+    prove parent == nil
+      or (linked_child(slots, fields, parent, side) == nil
+        and (old tree).order().rank(parent) == rank - side
+        and (old tree).order().has(parent))
+  }
+
   slots.set_link(slot, fields, backward, nil)
   slots.set_link(slot, fields, forward, nil)
   slots.set_state(slot, fields.collection, balanced)
   attach(edit slots, edit tree, fields, parent, side, slot)
+  note_leaf(edit tree, slot)
+  proof if is_sound {
+    prove slots.is_valid()
+    prove only_relinked(old slots, slots, fields, link_count, tree.order())
+    prove tree.has_its_ends()
+    prove are_marked(slots, fields, tree.order())
+    prove is_subtree(slots, tree, fields, tree.root, nil, 0, tree.order().size())
+    prove is_node(slots, tree, fields, slot)
+    prove parent == nil or is_node(slots, tree, fields, parent)
+    prove every other: Slot {
+      if (old tree).order().has(other) and other != parent {
+        linked_child(slots, fields, other, backward)
+            == linked_child(old slots, fields, other, backward)
+          and linked_child(slots, fields, other, forward)
+            == linked_child(old slots, fields, other, forward)
+      }
+    }
 
-  // The subtree on `side` of `parent` has grown by a level.
+    prove every other: Slot {
+      if (old tree).order().has(other) {
+        linked_parent(slots, fields, other) == linked_parent(old slots, fields, other)
+      }
+    }
+
+    prove every other: Slot {
+      if (old tree).order().has(other) and other != parent {
+        is_node(slots, tree, fields, other) and is_balanced(slots, tree, fields, other)
+      }
+    } by {
+      prove is_node(old slots, old tree, fields, other)
+      prove is_balanced(old slots, old tree, fields, other)
+      prove if (old tree).order().rank(other) == rank {
+        other == gap.next and linked_child(slots, fields, other, backward) != nil
+      }
+
+      prove if (old tree).order().rank(other) == rank - 1 {
+        other == gap.previous and linked_child(slots, fields, other, forward) != nil
+      }
+    }
+
+    prove is_balanced(slots, tree, fields, slot)
+    prove is_in_order(slots, tree, fields)
+    prove parent == nil or is_balanced(old slots, old tree, fields, parent)
+    prove parent == nil or height_under(slots, tree, fields, parent, side) == 1
+    prove parent == nil
+      or height_under(slots, tree, fields, parent, opposite(side))
+        == height_under(old slots, old tree, fields, parent, opposite(side))
+
+    prove is_balanced_except(slots, tree, fields, parent)
+    prove is_behind(slots, tree, fields, parent, side, 1)
+  }
+
+  (parent, side)
+}
+
+// The subtree on one side of a record has grown by a level.
+inline fn balance_after_growth(
+  edit slots: Slots,
+  edit tree: Chain,
+  fields: Fields,
+  lowest: Slot,
+  grown_side: Side,
+) {
+  spec is_sound = has_grown(old slots, old tree, fields, lowest, grown_side)
+  claim if is_sound {
+    is_tree(slots, tree, fields)
+      and only_relinked(old slots, slots, fields, link_count, tree.order())
+  }
+
+  var parent = lowest, side = grown_side
   while parent != nil {
+    invariant if is_sound {
+      has_grown(slots, tree, fields, parent, side)
+        and only_relinked(old slots, slots, fields, link_count, tree.order())
+    }
+
     state = slots.state(parent, fields.collection)
     if state == leaning(side) {
       _ = rebalance(edit slots, edit tree, fields, parent, side)
@@ -147,6 +261,7 @@ inline fn insert_leaf(edit slots: Slots, edit tree: Chain, fields: Fields, slot:
 
     slots.set_state(parent, fields.collection, leaning(side))
     grown = parent
+    tree.heights = proof_only(tree.heights.with_entry(grown, tree.heights.at(grown) + 1))
     parent = parent_of(slots, fields, grown)
     side = side_under(slots, fields, parent, grown)
   }
@@ -219,21 +334,65 @@ inline fn rebalance(
   top: Slot,
   tall: Side,
 ) -> Slot {
+  spec is_sound = is_lopsided(old slots, old tree, fields, top, tall)
+  spec taller = height_under(old slots, old tree, fields, top, tall)
+  spec shrinks = state_of(old slots, fields, linked_child(old slots, fields, top, tall)) != balanced
+  claim if is_sound {
+    is_resized(slots, tree, fields, result, taller + Int(not shrinks))
+      and tree.heights.at(result) == (old tree).heights.at(top)
+      and (state_of(slots, fields, result) == balanced) == shrinks
+      and only_relinked(old slots, slots, fields, link_count, tree.order())
+  }
+
   short = opposite(tall)
   child = child_of(slots, fields, top, tall)
   child_state = slots.state(child, fields.collection)
+  proof if is_sound {
+    prove child == linked_child(slots, fields, top, tall)
+      and tree.order().has(child)
+      and child != top
+    prove child_state == state_of(slots, fields, child) and is_balanced(slots, tree, fields, child)
+  }
+
   if child_state != leaning(short) {
     rotate(edit slots, edit tree, fields, top, tall)
     was_even = child_state == balanced
+    spec rotated = slots
     slots.set_state(top, fields.collection, if was_even { leaning(tall) } else { balanced })
     slots.set_state(child, fields.collection, if was_even { leaning(short) } else { balanced })
+    proof if is_sound {
+      prove is_in_order(rotated, tree, fields)
+      prove slots.is_valid()
+      states_keep_order(rotated, slots, tree, fields)
+      prove is_balanced(slots, tree, fields, top)
+      prove is_balanced_except(slots, tree, fields, child)
+      prove is_resized(slots, tree, fields, child, taller + Int(not shrinks)) by {
+        cases tall == forward
+      }
+
+      prove only_relinked(old slots, slots, fields, link_count, tree.order())
+    }
+
     return child
   }
 
   inner = child_of(slots, fields, child, short)
   inner_state = slots.state(inner, fields.collection)
+  proof if is_sound {
+    prove inner == linked_child(slots, fields, child, short)
+      and tree.order().has(inner)
+      and inner != top
+      and inner != child
+    prove inner_state == state_of(slots, fields, inner) and is_balanced(slots, tree, fields, inner)
+  }
+
   rotate(edit slots, edit tree, fields, child, short)
+  prove if is_sound {
+    is_in_order(slots, tree, fields) and linked_child(slots, fields, top, tall) == inner
+  }
+
   rotate(edit slots, edit tree, fields, top, tall)
+  spec rotated = slots
   slots.set_state(
     top,
     fields.collection,
@@ -245,16 +404,85 @@ inline fn rebalance(
     if inner_state == leaning(short) { leaning(tall) } else { balanced },
   )
   slots.set_state(inner, fields.collection, balanced)
+  proof if is_sound {
+    prove is_in_order(rotated, tree, fields)
+    prove slots.is_valid()
+    states_keep_order(rotated, slots, tree, fields)
+    prove is_balanced(slots, tree, fields, top)
+    prove is_balanced(slots, tree, fields, child)
+    prove is_balanced_except(slots, tree, fields, inner)
+    prove is_resized(slots, tree, fields, inner, taller + Int(not shrinks)) by {
+      cases tall == forward
+    }
+
+    prove only_relinked(old slots, slots, fields, link_count, tree.order())
+  }
+
   inner
 }
 
 // Raises the child on one side into its parent's place.
 inline fn rotate(edit slots: Slots, edit tree: Chain, fields: Fields, top: Slot, side: Side) {
+  spec is_sound = can_rotate(old slots, old tree, fields, top, side)
+  claim if is_sound {
+    is_in_order(slots, tree, fields)
+      and is_rotation(old slots, slots, tree.order(), fields, top, side)
+      and moves_heights(old slots, old tree, slots, tree, fields, top, side)
+      and only_relinked(old slots, slots, fields, link_count, tree.order())
+  }
+
   child = child_of(slots, fields, top, side)
   parent = parent_of(slots, fields, top)
+  spec inner = linked_child(slots, fields, child, opposite(side))
+  prove if is_sound {
+    child == linked_child(slots, fields, top, side) and parent == linked_parent(slots, fields, top)
+  }
+
+  prove if is_sound {
+    tree.order().has(child)
+      and (parent == nil or tree.order().has(parent))
+      and (inner == nil or tree.order().has(inner))
+  }
+
+  prove if is_sound {
+    child != top
+      and child != parent
+      and parent != top
+      and inner != top
+      and inner != child
+      and (inner == nil or inner != parent)
+  }
+
   attach(edit slots, edit tree, fields, parent, side_under(slots, fields, parent, top), child)
+  prove if is_sound {
+    slots.is_valid() and linked_child(slots, fields, child, opposite(side)) == inner
+  }
+
   adopt(edit slots, fields, top, side, child_of(slots, fields, child, opposite(side)))
   adopt(edit slots, fields, child, opposite(side), top)
+  prove if is_sound { slots.is_valid() }
+  prove if is_sound {
+    only_relinked(old slots, slots, fields, link_count, tree.order())
+  }
+
+  prove if is_sound {
+    is_rotation(old slots, slots, tree.order(), fields, top, side)
+  }
+
+  note_rotation(slots, edit tree, fields, top, child, side)
+  proof if is_sound {
+    prove moves_heights(old slots, old tree, slots, tree, fields, top, side) by {
+      cases side == forward
+    }
+
+    prove is_node(slots, tree, fields, top)
+    prove is_node(slots, tree, fields, child)
+    prove every slot: Slot {
+      if tree.order().has(slot) { is_node(slots, tree, fields, slot) }
+    } by {
+      cases slot == parent, slot == inner, side == forward
+    }
+  }
 }
 
 // Like `adopt`, but if the parent is nil, the child becomes the root.
@@ -271,6 +499,19 @@ inline fn attach(
 }
 
 inline fn adopt(edit slots: Slots, fields: Fields, parent: Slot, side: Side, child: Slot) {
+  claim if (old slots).can_use(parent)
+      and (old slots).can_use(child)
+      and fields.fit(slots.shape, link_count) {
+    slots.is_valid()
+  }
+
+  claim identical(
+    slots.links,
+    (old slots.links)
+      .with_entry((parent, fields.first_link + side), child)
+      .with_entry((child, fields.first_link + parent_link), parent),
+  )
+
   slots.set_link(parent, fields, side, child)
   slots.set_link(child, fields, parent_link, parent)
 }
