@@ -2,7 +2,7 @@
 // chain, or n if its kind is `lists(n)`.
 
 import ./proofs/orders { Order }
-import ./proofs/tables { Numbers }
+import ./proofs/tables { Subtrees }
 import ./slots { Fields, Slot, Slots, nil }
 
 // Each algorithm is written once for both directions. A side is also an index, of a chain's ends
@@ -14,17 +14,13 @@ pub const forward: Side = 1
 
 pub inline fn opposite(side: Side) -> Side { 1 - side }
 
-// Only a tree has a root.
+// Only a tree has a root and subtrees.
 pub type Chain {
   pub ends: [Slot; 2] = [nil, nil],
   pub root: Slot = nil,
   pub size: u32 = 0,
   members: ProofOnly<Order> = proof_only(Order.empty()),
-  // For the subtree under each member of a tree: its first rank, the one after its last, and its
-  // height.
-  pub starts: ProofOnly<Numbers> = proof_only(:zeros),
-  pub limits: ProofOnly<Numbers> = proof_only(:zeros),
-  pub heights: ProofOnly<Numbers> = proof_only(:zeros),
+  pub subtrees: ProofOnly<Subtrees> = proof_only(Subtrees {}),
 }
 
 // `==` can't compare proof-only fields.
@@ -83,6 +79,14 @@ pub spec fn are_marked(slots: Slots, fields: Fields, members: Order) -> Bool {
   }
 }
 
+pub spec fn keeps_records(before: Slots, after: Slots) -> Bool {
+  after.is_valid()
+    and after.shape == before.shape
+    and after.size == before.size
+    and identical(after.generations, before.generations)
+    and identical(after.records, before.records)
+}
+
 // Nothing has changed but one collection's links and states in these members, and nil's links.
 pub spec fn only_relinked(
   before: Slots,
@@ -91,11 +95,7 @@ pub spec fn only_relinked(
   link_count: Int,
   members: Order,
 ) -> Bool {
-  after.is_valid()
-    and after.shape == before.shape
-    and after.size == before.size
-    and identical(after.generations, before.generations)
-    and identical(after.records, before.records)
+  keeps_records(before, after)
     and (every slot: Slot, link: Int {
       after.links.at((slot, link)) == before.links.at((slot, link))
         or slot == nil

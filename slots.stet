@@ -70,6 +70,9 @@ pub inline fn Fields.specialize<R>(self, body: fn(Fields) -> R) -> R {
   }
 }
 
+// Where each link leads, by its slot and its number.
+pub type Links = Table<(Slot, Int), Slot>
+
 pub type Slots {
   bytes: List<u8>,
   pub readonly capacity: u32,
@@ -87,7 +90,7 @@ pub type Slots {
   // that, so no write disturbs another field, and other proofs needn't look at the bytes.
   pub readonly generations: ProofOnly<Table<Slot, u32>> = proof_only(Table.filled(0)),
   pub readonly states: ProofOnly<Table<(Slot, Int), State>> = proof_only(Table.filled(0)),
-  pub readonly links: ProofOnly<Table<(Slot, Int), Slot>> = proof_only(Table.filled(nil)),
+  pub readonly links: ProofOnly<Links> = proof_only(Table.filled(nil)),
   pub readonly records: ProofOnly<Table<Slot, List<u8>>>,
 }
 

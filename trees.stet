@@ -1,13 +1,15 @@
 // AVL trees with parent links. They know nothing of keys: `find_gap` asks the caller which way to
 // go. A record never moves, so rebalancing only rewrites links.
 
-part proofs/avl
+part proofs/avl, proofs/avl_balance, proofs/avl_insertion, proofs/avl_rotation
 
 import ./chains {
-  Chain, Gap, Side, are_marked, backward, beside, can_insert, forward, only_relinked, opposite,
+  Chain, Gap, Side, are_marked, backward, beside, can_insert, forward, keeps_records, only_relinked,
+  opposite,
 }
 import ./proofs/orders { Order }
-import ./slots { Fields, Slot, Slots, State, nil }
+import ./proofs/tables { Subtrees }
+import ./slots { Fields, Links, Slot, Slots, State, nil }
 
 // A record's two children are its links 0 and 1, by side.
 const parent_link = 2
@@ -19,10 +21,18 @@ const balanced: State = 3
 inline fn leaning(side: Side) -> State { u8(side + 1) }
 
 inline fn child_of(slots: Slots, fields: Fields, slot: Slot, side: Side) -> Slot {
+  claim if slots.can_use(slot) and fields.fit(slots.shape, link_count) {
+    result == child_in(slots.links, fields, slot, side)
+  }
+
   slots.link(slot, fields, side)
 }
 
 inline fn parent_of(slots: Slots, fields: Fields, slot: Slot) -> Slot {
+  claim if slots.can_use(slot) and fields.fit(slots.shape, link_count) {
+    result == parent_in(slots.links, fields, slot)
+  }
+
   slots.link(slot, fields, parent_link)
 }
 
@@ -50,7 +60,11 @@ pub inline fn find_gap(
   while slot != nil {
     invariant previous == nil or is_before(previous)
     invariant next == nil or not is_before(next)
-    invariant if is_tree(slots, tree, fields) { lies_between(tree, slot, previous, next) }
+    invariant if is_tree(slots, tree, fields) {
+      view(slots, tree, fields).lies_between(slot, previous, next)
+    }
+
+    proof unfold view(slots, tree, fields).is_node(slot)
 
     // Loading both children lets the compiler choose without a branch, which would be mispredicted
     // half of the time.
@@ -70,7 +84,7 @@ pub inline fn find_gap(
 // The next record in the tree's order, or the previous one.
 pub inline fn neighbor(slots: Slots, fields: Fields, slot: Slot, side: Side) -> Slot {
   claim every tree: Chain {
-    if is_in_order(slots, tree, fields) and tree.order().has(slot) {
+    if is_tree(slots, tree, fields) and tree.order().has(slot) {
       result == beside(tree.order(), slot, side)
     }
   }
@@ -81,10 +95,11 @@ pub inline fn neighbor(slots: Slots, fields: Fields, slot: Slot, side: Side) -> 
   var below = slot, above = parent_of(slots, fields, slot)
   while above != nil and child_of(slots, fields, above, side) == below {
     invariant every tree: Chain {
-      if is_in_order(slots, tree, fields) and tree.order().has(slot) {
-        tree.order().has(below)
-          and above == linked_parent(slots, fields, below)
-          and edge_of(tree, below, side) == edge_of(tree, slot, side)
+      now = view(slots, tree, fields)
+      if now.is_in_order() and now.has(slot) {
+        now.has(below)
+          and above == now.parent(below)
+          and now.edge(below, side) == now.edge(slot, side)
       }
     }
 
@@ -97,17 +112,18 @@ pub inline fn neighbor(slots: Slots, fields: Fields, slot: Slot, side: Side) -> 
 
 inline fn furthest(slots: Slots, fields: Fields, top: Slot, side: Side) -> Slot {
   claim every tree: Chain {
-    if is_in_order(slots, tree, fields) and tree.order().has(top) {
-      tree.order().rank(result) == edge_of(tree, top, side)
-        and linked_child(slots, fields, result, side) == nil
+    now = view(slots, tree, fields)
+    if now.is_in_order() and now.has(top) {
+      now.rank(result) == now.edge(top, side) and now.child(result, side) == nil
     }
   }
 
   var slot = top
   loop {
     invariant every tree: Chain {
-      if is_in_order(slots, tree, fields) and tree.order().has(top) {
-        tree.order().has(slot) and edge_of(tree, slot, side) == edge_of(tree, top, side)
+      now = view(slots, tree, fields)
+      if now.is_in_order() and now.has(top) {
+        now.has(slot) and now.edge(slot, side) == now.edge(top, side)
       }
     }
 
@@ -129,6 +145,7 @@ pub fn insert(edit slots: Slots, edit tree: Chain, fields: Fields, slot: Slot, g
   }
 
   fields.specialize(fixed => {
+    prove identical(fixed, fields)
     (parent, side) = attach_leaf(edit slots, edit tree, fixed, slot, gap)
     balance_after_growth(edit slots, edit tree, fixed, parent, side)
   })
@@ -142,86 +159,32 @@ inline fn attach_leaf(
   slot: Slot,
   gap: Gap,
 ) -> (Slot, Side) {
-  spec is_sound =
-    is_tree(old slots, old tree, fields) and can_insert(old slots, (old tree).order(), slot, gap)
+  spec was = view(old slots, old tree, fields)
+  spec is_sound = was.is_right_except(nil) and can_insert(was.slots, was.order(), slot, gap)
   claim if is_sound {
-    has_grown(slots, tree, fields, result.0, result.1)
+    view(slots, tree, fields).has_grown(result.0, result.1)
       and only_relinked(old slots, slots, fields, link_count, tree.order())
   }
 
   if gap.previous == nil { tree.ends[backward] = slot }
   if gap.next == nil { tree.ends[forward] = slot }
   tree.count_in(slot, gap)
+  tree.subtrees = proof_only(was.subtrees_with_leaf(slot, gap))
+  prove if is_sound { tree.has_its_ends() }
 
   // Of two adjacent records, exactly one has no child on the side that faces the other.
-  proof one_faces_the_gap(slots, old tree, fields, gap)
+  proof if is_sound { one_faces_the_gap(was, gap) }
   is_under_previous = gap.previous != nil and child_of(slots, fields, gap.previous, forward) == nil
   parent = if is_under_previous { gap.previous } else { gap.next }
   side: Side = Int(is_under_previous)
-  spec rank = gap.rank_in((old tree).order())
-  proof if is_sound {
-    prove is_in_order(slots, old tree, fields) and is_balanced_except(slots, old tree, fields, nil)
-    prove (parent == nil) == (tree.root == nil)
-    prove parent == nil
-      or (linked_child(slots, fields, parent, side) == nil
-        and (old tree).order().rank(parent) == rank - side
-        and (old tree).order().has(parent))
-  }
-
+  prove if is_sound { was.faces(gap, parent, side) and slots.can_use(parent) }
   slots.set_link(slot, fields, backward, nil)
   slots.set_link(slot, fields, forward, nil)
+  prove identical(slots.links, childless(old slots.links, fields, slot))
   slots.set_state(slot, fields.collection, balanced)
   attach(edit slots, edit tree, fields, parent, side, slot)
-  note_leaf(edit tree, slot)
   proof if is_sound {
-    prove slots.is_valid()
-    prove only_relinked(old slots, slots, fields, link_count, tree.order())
-    prove tree.has_its_ends()
-    prove are_marked(slots, fields, tree.order())
-    prove is_subtree(slots, tree, fields, tree.root, nil, 0, tree.order().size())
-    prove is_node(slots, tree, fields, slot)
-    prove parent == nil or is_node(slots, tree, fields, parent)
-    prove every other: Slot {
-      if (old tree).order().has(other) and other != parent {
-        linked_child(slots, fields, other, backward)
-            == linked_child(old slots, fields, other, backward)
-          and linked_child(slots, fields, other, forward)
-            == linked_child(old slots, fields, other, forward)
-      }
-    }
-
-    prove every other: Slot {
-      if (old tree).order().has(other) {
-        linked_parent(slots, fields, other) == linked_parent(old slots, fields, other)
-      }
-    }
-
-    prove every other: Slot {
-      if (old tree).order().has(other) and other != parent {
-        is_node(slots, tree, fields, other) and is_balanced(slots, tree, fields, other)
-      }
-    } by {
-      prove is_node(old slots, old tree, fields, other)
-      prove is_balanced(old slots, old tree, fields, other)
-      prove if (old tree).order().rank(other) == rank {
-        other == gap.next and linked_child(slots, fields, other, backward) != nil
-      }
-
-      prove if (old tree).order().rank(other) == rank - 1 {
-        other == gap.previous and linked_child(slots, fields, other, forward) != nil
-      }
-    }
-
-    prove is_balanced(slots, tree, fields, slot)
-    prove is_in_order(slots, tree, fields)
-    prove parent == nil or is_balanced(old slots, old tree, fields, parent)
-    prove parent == nil or height_under(slots, tree, fields, parent, side) == 1
-    prove parent == nil
-      or height_under(slots, tree, fields, parent, opposite(side))
-        == height_under(old slots, old tree, fields, parent, opposite(side))
-
-    prove is_balanced_except(slots, tree, fields, parent)
-    prove is_behind(slots, tree, fields, parent, side, 1)
+    leaf_keeps_order(was, view(slots, tree, fields), slot, gap, parent, side)
   }
 
   (parent, side)
@@ -235,7 +198,7 @@ inline fn balance_after_growth(
   lowest: Slot,
   grown_side: Side,
 ) {
-  spec is_sound = has_grown(old slots, old tree, fields, lowest, grown_side)
+  spec is_sound = view(old slots, old tree, fields).has_grown(lowest, grown_side)
   claim if is_sound {
     is_tree(slots, tree, fields)
       and only_relinked(old slots, slots, fields, link_count, tree.order())
@@ -244,26 +207,25 @@ inline fn balance_after_growth(
   var parent = lowest, side = grown_side
   while parent != nil {
     invariant if is_sound {
-      has_grown(slots, tree, fields, parent, side)
+      view(slots, tree, fields).has_grown(parent, side)
         and only_relinked(old slots, slots, fields, link_count, tree.order())
     }
 
     state = slots.state(parent, fields.collection)
     if state == leaning(side) {
-      _ = rebalance(edit slots, edit tree, fields, parent, side)
+      _top = rebalance(edit slots, edit tree, fields, parent, side)
+      proof unfold view(slots, tree, fields).is_balanced(_top)
       return
     }
 
     if state != balanced {
-      slots.set_state(parent, fields.collection, balanced)
+      set_balance(edit slots, tree, fields, parent, balanced)
+      proof unfold view(slots, tree, fields).is_balanced(parent)
       return
     }
 
-    slots.set_state(parent, fields.collection, leaning(side))
-    grown = parent
-    tree.heights = proof_only(tree.heights.with_entry(grown, tree.heights.at(grown) + 1))
-    parent = parent_of(slots, fields, grown)
-    side = side_under(slots, fields, parent, grown)
+    set_balance(edit slots, tree, fields, parent, leaning(side))
+    (parent, side) = climb(slots, edit tree, fields, parent, 1)
   }
 }
 
@@ -325,6 +287,36 @@ inline fn detach(edit slots: Slots, edit tree: Chain, fields: Fields, slot: Slot
   if heir == right { (heir, forward) } else { (heir_parent, backward) }
 }
 
+inline fn set_balance(edit slots: Slots, tree: Chain, fields: Fields, slot: Slot, state: State) {
+  spec was = view(old slots, tree, fields)
+  spec is_sound = was.is_right_except(slot) and was.has(slot) and state != 0
+  claim if is_sound { view(slots, tree, fields).is_right_except(slot) }
+
+  slots.set_state(slot, fields.collection, state)
+  proof if is_sound { states_leave_the_rest(was, view(slots, tree, fields)) }
+}
+
+// Returns the parent and side of a subtree whose height has just changed by `step`.
+inline fn climb(
+  slots: Slots,
+  edit tree: Chain,
+  fields: Fields,
+  top: Slot,
+  step: Int,
+) -> (Slot, Side) {
+  spec was = view(slots, old tree, fields)
+  spec is_sound = was.is_resized(top, was.height(top) + step)
+  claim if is_sound {
+    view(slots, tree, fields).is_behind(result.0, result.1, step)
+      and (result.0 == nil or was.child(result.0, result.1) == top)
+  }
+
+  tree.subtrees = proof_only(tree.subtrees.with_height(top, was.height(top) + step))
+  proof if is_sound { resizing_moves_up(was, view(slots, tree, fields), top, step) }
+  parent = parent_of(slots, fields, top)
+  (parent, side_under(slots, fields, parent, top))
+}
+
 // Mends a subtree that's two levels taller on one side, and returns its new top. It ends up a level
 // shorter exactly if that record is balanced.
 inline fn rebalance(
@@ -334,43 +326,32 @@ inline fn rebalance(
   top: Slot,
   tall: Side,
 ) -> Slot {
-  spec is_sound = is_lopsided(old slots, old tree, fields, top, tall)
-  spec taller = height_under(old slots, old tree, fields, top, tall)
-  spec shrinks = state_of(old slots, fields, linked_child(old slots, fields, top, tall)) != balanced
+  spec was = view(old slots, old tree, fields)
+  spec is_sound = was.is_lopsided(top, tall)
   claim if is_sound {
-    is_resized(slots, tree, fields, result, taller + Int(not shrinks))
-      and tree.heights.at(result) == (old tree).heights.at(top)
-      and (state_of(slots, fields, result) == balanced) == shrinks
-      and only_relinked(old slots, slots, fields, link_count, tree.order())
+    is_rebalanced(was, view(slots, tree, fields), top, tall, result)
+  }
+
+  proof if is_sound {
+    tall_side_can_rotate(was, top, tall)
+    rotated_records_differ(was, top, tall)
   }
 
   short = opposite(tall)
   child = child_of(slots, fields, top, tall)
   child_state = slots.state(child, fields.collection)
-  proof if is_sound {
-    prove child == linked_child(slots, fields, top, tall)
-      and tree.order().has(child)
-      and child != top
-    prove child_state == state_of(slots, fields, child) and is_balanced(slots, tree, fields, child)
+  prove if is_sound {
+    child == was.child(top, tall) and child_state == was.state(child)
   }
 
   if child_state != leaning(short) {
     rotate(edit slots, edit tree, fields, top, tall)
+    spec rotated = view(slots, tree, fields)
     was_even = child_state == balanced
-    spec rotated = slots
     slots.set_state(top, fields.collection, if was_even { leaning(tall) } else { balanced })
     slots.set_state(child, fields.collection, if was_even { leaning(short) } else { balanced })
     proof if is_sound {
-      prove is_in_order(rotated, tree, fields)
-      prove slots.is_valid()
-      states_keep_order(rotated, slots, tree, fields)
-      prove is_balanced(slots, tree, fields, top)
-      prove is_balanced_except(slots, tree, fields, child)
-      prove is_resized(slots, tree, fields, child, taller + Int(not shrinks)) by {
-        cases tall == forward
-      }
-
-      prove only_relinked(old slots, slots, fields, link_count, tree.order())
+      one_rotation_balances(was, rotated, view(slots, tree, fields), top, tall)
     }
 
     return child
@@ -378,21 +359,15 @@ inline fn rebalance(
 
   inner = child_of(slots, fields, child, short)
   inner_state = slots.state(inner, fields.collection)
-  proof if is_sound {
-    prove inner == linked_child(slots, fields, child, short)
-      and tree.order().has(inner)
-      and inner != top
-      and inner != child
-    prove inner_state == state_of(slots, fields, inner) and is_balanced(slots, tree, fields, inner)
+  prove if is_sound {
+    inner == was.inner(top, tall) and inner_state == was.state(inner)
   }
 
   rotate(edit slots, edit tree, fields, child, short)
-  prove if is_sound {
-    is_in_order(slots, tree, fields) and linked_child(slots, fields, top, tall) == inner
-  }
-
+  spec once = view(slots, tree, fields)
+  prove if is_sound { once.can_rotate(top, tall) }
   rotate(edit slots, edit tree, fields, top, tall)
-  spec rotated = slots
+  spec twice = view(slots, tree, fields)
   slots.set_state(
     top,
     fields.collection,
@@ -405,17 +380,7 @@ inline fn rebalance(
   )
   slots.set_state(inner, fields.collection, balanced)
   proof if is_sound {
-    prove is_in_order(rotated, tree, fields)
-    prove slots.is_valid()
-    states_keep_order(rotated, slots, tree, fields)
-    prove is_balanced(slots, tree, fields, top)
-    prove is_balanced(slots, tree, fields, child)
-    prove is_balanced_except(slots, tree, fields, inner)
-    prove is_resized(slots, tree, fields, inner, taller + Int(not shrinks)) by {
-      cases tall == forward
-    }
-
-    prove only_relinked(old slots, slots, fields, link_count, tree.order())
+    two_rotations_balance(was, once, twice, view(slots, tree, fields), top, tall)
   }
 
   inner
@@ -423,65 +388,25 @@ inline fn rebalance(
 
 // Raises the child on one side into its parent's place.
 inline fn rotate(edit slots: Slots, edit tree: Chain, fields: Fields, top: Slot, side: Side) {
-  spec is_sound = can_rotate(old slots, old tree, fields, top, side)
-  claim if is_sound {
-    is_in_order(slots, tree, fields)
-      and is_rotation(old slots, slots, tree.order(), fields, top, side)
-      and moves_heights(old slots, old tree, slots, tree, fields, top, side)
-      and only_relinked(old slots, slots, fields, link_count, tree.order())
-  }
+  spec was = view(old slots, old tree, fields)
+  spec is_sound = was.can_rotate(top, side)
+  claim if is_sound { has_rotated(was, view(slots, tree, fields), top, side) }
 
+  proof if is_sound { rotated_records_differ(was, top, side) }
   child = child_of(slots, fields, top, side)
   parent = parent_of(slots, fields, top)
-  spec inner = linked_child(slots, fields, child, opposite(side))
-  prove if is_sound {
-    child == linked_child(slots, fields, top, side) and parent == linked_parent(slots, fields, top)
-  }
-
-  prove if is_sound {
-    tree.order().has(child)
-      and (parent == nil or tree.order().has(parent))
-      and (inner == nil or tree.order().has(inner))
-  }
-
-  prove if is_sound {
-    child != top
-      and child != parent
-      and parent != top
-      and inner != top
-      and inner != child
-      and (inner == nil or inner != parent)
-  }
-
+  prove if is_sound { child == was.child(top, side) and parent == was.parent(top) }
   attach(edit slots, edit tree, fields, parent, side_under(slots, fields, parent, top), child)
   prove if is_sound {
-    slots.is_valid() and linked_child(slots, fields, child, opposite(side)) == inner
+    slots.can_use(child)
+      and child_in(slots.links, fields, child, opposite(side)) == was.inner(top, side)
   }
 
   adopt(edit slots, fields, top, side, child_of(slots, fields, child, opposite(side)))
   adopt(edit slots, fields, child, opposite(side), top)
-  prove if is_sound { slots.is_valid() }
-  prove if is_sound {
-    only_relinked(old slots, slots, fields, link_count, tree.order())
-  }
-
-  prove if is_sound {
-    is_rotation(old slots, slots, tree.order(), fields, top, side)
-  }
-
-  note_rotation(slots, edit tree, fields, top, child, side)
+  tree.subtrees = proof_only(was.subtrees_after_rotation(top, side))
   proof if is_sound {
-    prove moves_heights(old slots, old tree, slots, tree, fields, top, side) by {
-      cases side == forward
-    }
-
-    prove is_node(slots, tree, fields, top)
-    prove is_node(slots, tree, fields, child)
-    prove every slot: Slot {
-      if tree.order().has(slot) { is_node(slots, tree, fields, slot) }
-    } by {
-      cases slot == parent, slot == inner, side == forward
-    }
+    rotation_keeps_order(was, view(slots, tree, fields), top, side)
   }
 }
 
@@ -499,18 +424,12 @@ inline fn attach(
 }
 
 inline fn adopt(edit slots: Slots, fields: Fields, parent: Slot, side: Side, child: Slot) {
+  claim identical(slots.links, adopted(old slots.links, fields, parent, side, child))
   claim if (old slots).can_use(parent)
       and (old slots).can_use(child)
       and fields.fit(slots.shape, link_count) {
     slots.is_valid()
   }
-
-  claim identical(
-    slots.links,
-    (old slots.links)
-      .with_entry((parent, fields.first_link + side), child)
-      .with_entry((child, fields.first_link + parent_link), parent),
-  )
 
   slots.set_link(parent, fields, side, child)
   slots.set_link(child, fields, parent_link, parent)

@@ -1,6 +1,6 @@
-// What makes a tree right, and the lemmas that the proofs in trees.stet use.
+// What makes a tree right.
 //
-// Each rule is about one record and those that it links to, so most steps need no induction. A
+// Each rule is about one record and those that it links to, so most proofs need no induction. A
 // subtree holds the ranks from its start up to its limit, and its top's rank splits them between
 // its children.
 
@@ -10,103 +10,119 @@ part of trees
 pub spec fn is_tree(slots: Slots, tree: Chain, fields: Fields) -> Bool {
   opaque
 
-  is_in_order(slots, tree, fields) and is_balanced_except(slots, tree, fields, nil)
+  view(slots, tree, fields).is_right_except(nil)
 }
 
-spec fn linked_child(slots: Slots, fields: Fields, slot: Slot, side: Side) -> Slot {
-  slots.links.at((slot, fields.first_link + side))
+// A tree at one moment.
+spec data View { slots: Slots, tree: Chain, fields: Fields }
+
+spec fn view(slots: Slots, tree: Chain, fields: Fields) -> View { View { slots, tree, fields } }
+
+spec fn View.order(self) -> Order { @tree.order() }
+spec fn View.has(self, slot: Slot) -> Bool { @order().has(slot) }
+spec fn View.rank(self, slot: Slot) -> Int { @order().rank(slot) }
+spec fn View.start(self, slot: Slot) -> Int { @tree.subtrees.starts.at(slot) }
+spec fn View.limit(self, slot: Slot) -> Int { @tree.subtrees.limits.at(slot) }
+
+spec fn View.height(self, slot: Slot) -> Int {
+  if slot == nil { 0 } else { @tree.subtrees.heights.at(slot) }
 }
 
-spec fn linked_parent(slots: Slots, fields: Fields, slot: Slot) -> Slot {
-  slots.links.at((slot, fields.first_link + parent_link))
+spec fn View.state(self, slot: Slot) -> State { @slots.states.at((slot, @fields.collection)) }
+spec fn View.parent(self, slot: Slot) -> Slot { parent_in(@slots.links, @fields, slot) }
+
+spec fn View.child(self, slot: Slot, side: Side) -> Slot {
+  child_in(@slots.links, @fields, slot, side)
 }
 
-spec fn state_of(slots: Slots, fields: Fields, slot: Slot) -> State {
-  slots.states.at((slot, fields.collection))
+spec fn View.left(self, slot: Slot) -> Slot { @child(slot, backward) }
+spec fn View.right(self, slot: Slot) -> Slot { @child(slot, forward) }
+
+spec fn View.side_of(self, slot: Slot) -> Side {
+  if @right(@parent(slot)) == slot { forward } else { backward }
 }
 
-spec fn is_in_order(slots: Slots, tree: Chain, fields: Fields) -> Bool {
-  slots.is_valid()
-    and fields.fit(slots.shape, link_count)
-    and tree.has_its_ends()
-    and are_marked(slots, fields, tree.order())
-    and is_subtree(slots, tree, fields, tree.root, nil, 0, tree.order().size())
+spec fn child_in(links: Links, fields: Fields, slot: Slot, side: Side) -> Slot {
+  opaque
+
+  links.at((slot, fields.first_link + side))
+}
+
+spec fn parent_in(links: Links, fields: Fields, slot: Slot) -> Slot {
+  opaque
+
+  links.at((slot, fields.first_link + parent_link))
+}
+
+// What `adopt` does.
+spec fn adopted(links: Links, fields: Fields, parent: Slot, side: Side, child: Slot) -> Links {
+  opaque
+
+  claim every slot: Slot, way: Side {
+    child_in(result, fields, slot, way)
+      == if slot == parent and way == side { child } else { child_in(links, fields, slot, way) }
+  }
+
+  claim every slot: Slot {
+    parent_in(result, fields, slot)
+      == if slot == child { parent } else { parent_in(links, fields, slot) }
+  }
+
+  claim every slot: Slot, link: Int {
+    result.at((slot, link)) == links.at((slot, link))
+      or ((slot == parent or slot == child) and 0 <= link - fields.first_link < link_count)
+  }
+
+  links
+    .with_entry((parent, fields.first_link + side), child)
+    .with_entry((child, fields.first_link + parent_link), parent)
+}
+
+spec fn View.is_in_order(self) -> Bool {
+  @slots.is_valid()
+    and @fields.fit(@slots.shape, link_count)
+    and @tree.has_its_ends()
+    and are_marked(@slots, @fields, @order())
+    and @is_subtree(@tree.root, nil, 0, @order().size())
     and every slot: Slot {
-      if tree.order().has(slot) { is_node(slots, tree, fields, slot) }
+      if @has(slot) { @is_node(slot) }
     }
 }
 
 // Whether `top`, which may be nil, hangs from this parent and heads just these ranks.
-spec fn is_subtree(
-  slots: Slots,
-  tree: Chain,
-  fields: Fields,
-  top: Slot,
-  parent: Slot,
-  start: Int,
-  limit: Int,
-) -> Bool {
+spec fn View.is_subtree(self, top: Slot, parent: Slot, start: Int, limit: Int) -> Bool {
   if top == nil { return start == limit }
-  tree.order().has(top)
-    and linked_parent(slots, fields, top) == parent
-    and tree.starts.at(top) == start
-    and tree.limits.at(top) == limit
+  @has(top) and @parent(top) == parent and @start(top) == start and @limit(top) == limit
 }
 
-spec fn is_node(slots: Slots, tree: Chain, fields: Fields, slot: Slot) -> Bool {
-  rank = tree.order().rank(slot)
-  start = tree.starts.at(slot)
-  limit = tree.limits.at(slot)
-  parent = linked_parent(slots, fields, slot)
-  0 <= start <= rank < limit <= tree.order().size()
-    and is_subtree(
-      slots,
-      tree,
-      fields,
-      linked_child(slots, fields, slot, backward),
-      slot,
-      start,
-      rank,
-    )
-    and is_subtree(
-      slots,
-      tree,
-      fields,
-      linked_child(slots, fields, slot, forward),
-      slot,
-      rank + 1,
-      limit,
-    )
+// This is opaque so that a search doesn't wander off along the links. Unfold it where it's needed.
+spec fn View.is_node(self, slot: Slot) -> Bool {
+  opaque
+
+  parent = @parent(slot)
+  0 <= @start(slot) <= @rank(slot) < @limit(slot) <= @order().size()
+    and @is_subtree(@left(slot), slot, @start(slot), @rank(slot))
+    and @is_subtree(@right(slot), slot, @rank(slot) + 1, @limit(slot))
     and if parent == nil {
-      tree.root == slot
+      @tree.root == slot
     } else {
-      tree.order().has(parent)
-        and (linked_child(slots, fields, parent, backward) == slot
-          or linked_child(slots, fields, parent, forward) == slot)
+      @has(parent) and (@left(parent) == slot or @right(parent) == slot)
     }
 }
 
 // The rank of a subtree's first or last member.
-spec fn edge_of(tree: Chain, top: Slot, side: Side) -> Int {
-  if side == backward { tree.starts.at(top) } else { tree.limits.at(top) - 1 }
+spec fn View.edge(self, top: Slot, side: Side) -> Int {
+  if side == backward { @start(top) } else { @limit(top) - 1 }
 }
 
 // Whether the subtree under `top`, which may be nil, is all that's between these two.
-spec fn lies_between(tree: Chain, top: Slot, previous: Slot, next: Slot) -> Bool {
-  order = tree.order()
+spec fn View.lies_between(self, top: Slot, previous: Slot, next: Slot) -> Bool {
   gap = Gap { previous, next }
-  if top == nil { return gap.is_at(order, gap.rank_in(order)) }
-  order.has(top)
-    and previous == order.at(tree.starts.at(top) - 1)
-    and next == order.at(tree.limits.at(top))
+  if top == nil { return gap.is_at(@order(), gap.rank_in(@order())) }
+  @has(top) and previous == @order().at(@start(top) - 1) and next == @order().at(@limit(top))
 }
 
-spec fn height_under(slots: Slots, tree: Chain, fields: Fields, slot: Slot, side: Side) -> Int {
-  child = linked_child(slots, fields, slot, side)
-  if child == nil { 0 } else { tree.heights.at(child) }
-}
-
-// Whether a record's state and height suit subtrees of these heights.
+// Whether a state and a height are right for a record whose subtrees have these heights.
 spec fn describes(state: State, height: Int, left: Int, right: Int) -> Bool {
   left >= 0
     and right >= 0
@@ -115,227 +131,100 @@ spec fn describes(state: State, height: Int, left: Int, right: Int) -> Bool {
       == if state == leaning(backward) { 1 } else if state == leaning(forward) { -1 } else { 0 }
 }
 
-spec fn is_balanced(slots: Slots, tree: Chain, fields: Fields, slot: Slot) -> Bool {
-  left = height_under(slots, tree, fields, slot, backward)
-  right = height_under(slots, tree, fields, slot, forward)
-  describes(state_of(slots, fields, slot), tree.heights.at(slot), left, right)
+spec fn View.is_balanced(self, slot: Slot) -> Bool {
+  opaque
+
+  describes(@state(slot), @height(slot), @height(@left(slot)), @height(@right(slot)))
 }
 
-spec fn is_balanced_except(slots: Slots, tree: Chain, fields: Fields, exception: Slot) -> Bool {
-  every slot: Slot {
-    if tree.order().has(slot) and slot != exception { is_balanced(slots, tree, fields, slot) }
+spec fn View.is_right_except(self, exception: Slot) -> Bool {
+  @is_in_order() and every slot: Slot {
+    if @has(slot) and slot != exception { @is_balanced(slot) }
   }
 }
 
-spec fn height_by_children(slots: Slots, tree: Chain, fields: Fields, slot: Slot) -> Int {
-  1 + max(
-    height_under(slots, tree, fields, slot, backward),
-    height_under(slots, tree, fields, slot, forward),
-  )
-}
-
-// The states that a tree passes through as it's rebalanced. In each, all but one record is right.
+// The stages that a tree passes through as it's rebalanced. In each, all but one record is right.
 
 // The height on one side of `parent` has changed by `step`, and `parent` doesn't show that yet.
-spec fn is_behind(
-  slots: Slots,
-  tree: Chain,
-  fields: Fields,
-  parent: Slot,
-  side: Side,
-  step: Int,
-) -> Bool {
-  left = height_under(slots, tree, fields, parent, backward)
-    - if side == backward { step } else { 0 }
-  right = height_under(slots, tree, fields, parent, forward)
-    - if side == forward { step } else { 0 }
-  is_in_order(slots, tree, fields)
-    and is_balanced_except(slots, tree, fields, parent)
+spec fn View.is_behind(self, parent: Slot, side: Side, step: Int) -> Bool {
+  left = @height(@left(parent)) - if side == backward { step } else { 0 }
+  right = @height(@right(parent)) - if side == forward { step } else { 0 }
+  @is_right_except(parent)
     and (parent == nil
-      or (tree.order().has(parent)
-        and describes(state_of(slots, fields, parent), tree.heights.at(parent), left, right)))
+      or (@has(parent) and describes(@state(parent), @height(parent), left, right)))
 }
 
 // A subtree that has just grown is a leaf, or else it leans.
-spec fn has_grown(slots: Slots, tree: Chain, fields: Fields, parent: Slot, side: Side) -> Bool {
-  grown = linked_child(slots, fields, parent, side)
-  is_behind(slots, tree, fields, parent, side, 1)
-    and (parent == nil or tree.heights.at(grown) == 1 or state_of(slots, fields, grown) != balanced)
+spec fn View.has_grown(self, parent: Slot, side: Side) -> Bool {
+  grown = @child(parent, side)
+  @is_behind(parent, side, 1)
+    and (parent == nil or @height(grown) == 1 or @state(grown) != balanced)
 }
 
-spec fn is_lopsided(slots: Slots, tree: Chain, fields: Fields, top: Slot, tall: Side) -> Bool {
-  is_in_order(slots, tree, fields)
-    and is_balanced_except(slots, tree, fields, top)
-    and tree.order().has(top)
-    and height_under(slots, tree, fields, top, tall)
-      == height_under(slots, tree, fields, top, opposite(tall)) + 2
+spec fn View.is_lopsided(self, top: Slot, tall: Side) -> Bool {
+  @is_right_except(top)
+    and @has(top)
+    and @height(@child(top, tall)) == @height(@child(top, opposite(tall))) + 2
 }
 
-// `top` has the right state and this height, but `tree.heights` may still have its old one.
-spec fn is_resized(slots: Slots, tree: Chain, fields: Fields, top: Slot, height: Int) -> Bool {
-  left = height_under(slots, tree, fields, top, backward)
-  right = height_under(slots, tree, fields, top, forward)
-  is_in_order(slots, tree, fields)
-    and is_balanced_except(slots, tree, fields, top)
-    and tree.order().has(top)
-    and describes(state_of(slots, fields, top), height, left, right)
+// `top` has the right state and this height, but `subtrees` may still have its old one.
+spec fn View.is_resized(self, top: Slot, height: Int) -> Bool {
+  @is_right_except(top)
+    and @has(top)
+    and describes(@state(top), height, @height(@left(top)), @height(@right(top)))
 }
 
-// Says what each member's children are, once the child on one side of `top` has been raised.
-spec fn is_rotation(
-  before: Slots,
-  after: Slots,
-  members: Order,
-  fields: Fields,
-  top: Slot,
-  side: Side,
-) -> Bool {
-  raised = linked_child(before, fields, top, side)
-  inner = linked_child(before, fields, raised, opposite(side))
-  (every slot: Slot, way: Side {
-    was = linked_child(before, fields, slot, way)
-    if members.has(slot) {
-      linked_child(after, fields, slot, way)
-        == if (slot, way) == (top, side) {
-          inner
-        } else if slot == raised and way != side {
-          top
-        } else if was == top {
-          raised
-        } else {
-          was
-        }
-    }
-  })
-    and every slot: Slot {
-      if members.has(slot) {
-        linked_parent(after, fields, slot)
-          == if slot == top {
-            raised
-          } else if slot == inner {
-            top
-          } else {
-            linked_parent(before, fields, if slot == raised { top } else { slot })
-          }
-      }
-    }
-}
+// Once a subtree's new height is noted, it's the parent that's behind.
+proof fn resizing_moves_up(was: View, now: View, top: Slot, step: Int) {
+  require was.is_resized(top, was.height(top) + step)
+  require was.leads_to(now), identical(now.slots, was.slots)
+  require identical(now.order(), was.order()), now.tree.root == was.tree.root
+  require identical(now.tree.subtrees, was.tree.subtrees.with_height(top, was.height(top) + step))
+  claim now.is_behind(was.parent(top), was.side_of(top), step)
+  claim was.parent(top) == nil or was.child(was.parent(top), was.side_of(top)) == top
 
-// Says what height is under each side of each member after that rotation.
-spec fn moves_heights(
-  before: Slots,
-  was: Chain,
-  after: Slots,
-  tree: Chain,
-  fields: Fields,
-  top: Slot,
-  side: Side,
-) -> Bool {
-  raised = linked_child(before, fields, top, side)
-  tree.heights.at(top) == height_by_children(after, tree, fields, top)
-    and (every slot: Slot {
-      slot == top
-        or tree.heights.at(slot) == was.heights.at(if slot == raised { top } else { slot })
-    })
-    and every slot: Slot, way: Side {
-      if tree.order().has(slot) {
-        height_under(after, tree, fields, slot, way)
-          == if slot == top and way == side {
-            height_under(before, was, fields, raised, opposite(side))
-          } else if slot == raised and way != side {
-            tree.heights.at(top)
-          } else {
-            height_under(before, was, fields, slot, way)
-          }
-      }
-    }
-}
-
-// These only change a tree's proof-only fields, so they compile to nothing.
-
-inline fn note_leaf(edit tree: Chain, leaf: Slot) {
-  spec rank = tree.order().rank(leaf)
-  tree.starts = proof_only(tree.starts.shifted(rank + 1, 1).with_entry(leaf, rank))
-  tree.limits = proof_only(tree.limits.shifted(rank, 1).with_entry(leaf, rank + 1))
-  tree.heights = proof_only(tree.heights.with_entry(leaf, 1))
-}
-
-inline fn note_rotation(
-  slots: Slots,
-  edit tree: Chain,
-  fields: Fields,
-  top: Slot,
-  raised: Slot,
-  side: Side,
-) {
-  spec (start, limit) = (tree.starts.at(top), tree.limits.at(top))
-  spec pivot = tree.order().rank(raised)
-  spec (lower_start, lower_limit) = if side == backward {
-    (pivot + 1, limit)
-  } else {
-    (start, pivot)
+  prove every slot: Slot {
+    if now.has(slot) { now.is_node(slot) }
+  } by {
+    unfold was.is_node(slot)
+    unfold now.is_node(slot)
   }
 
-  spec (height, lower_height) = (tree.heights.at(top), height_by_children(slots, tree, fields, top))
-  tree.starts = proof_only(tree.starts.with_entry(raised, start).with_entry(top, lower_start))
-  tree.limits = proof_only(tree.limits.with_entry(raised, limit).with_entry(top, lower_limit))
-  tree.heights = proof_only(tree.heights.with_entry(raised, height).with_entry(top, lower_height))
-}
-
-proof fn states_keep_order(before: Slots, after: Slots, tree: Chain, fields: Fields) {
-  require is_in_order(before, tree, fields),
-    after.is_valid(),
-    are_marked(after, fields, tree.order())
-  require identical(after.links, before.links), after.shape == before.shape
-  claim is_in_order(after, tree, fields)
-}
-
-spec fn can_rotate(slots: Slots, tree: Chain, fields: Fields, top: Slot, side: Side) -> Bool {
-  is_in_order(slots, tree, fields)
-    and tree.order().has(top)
-    and linked_child(slots, fields, top, side) != nil
-}
-
-proof fn one_faces_the_gap(slots: Slots, tree: Chain, fields: Fields, gap: Gap) {
-  claim if is_tree(slots, tree, fields)
-      and gap.is_at(tree.order(), gap.rank_in(tree.order()))
-      and tree.root != nil {
-    (gap.previous != nil and linked_child(slots, fields, gap.previous, forward) == nil)
-      != (gap.next != nil and linked_child(slots, fields, gap.next, backward) == nil)
+  unfold was.is_node(top)
+  prove every slot: Slot {
+    if now.has(slot) and slot != was.parent(top) { now.is_balanced(slot) }
+  } by {
+    unfold was.is_node(slot)
+    unfold was.is_balanced(slot)
+    unfold now.is_balanced(slot)
   }
 
-  if is_tree(slots, tree, fields) and tree.root != nil {
-    first_has_no_left_child(slots, tree, fields, tree.root)
-    if tree.order().has(gap.previous) {
-      right = linked_child(slots, fields, gap.previous, forward)
-      if right == nil {
-        next_has_a_left_child(slots, tree, fields, gap.previous)
-      } else {
-        first_has_no_left_child(slots, tree, fields, right)
-      }
-    }
+  unfold was.is_node(was.parent(top))
+  unfold was.is_balanced(was.parent(top))
+}
+
+// Changing a record's state leaves the order, and the balance of every other record.
+proof fn states_leave_the_rest(was: View, now: View) {
+  require was.is_in_order(), now.slots.is_valid(), are_marked(now.slots, now.fields, now.order())
+  require identical(now.slots.links, was.slots.links), now.slots.shape == was.slots.shape
+  require identical(now.tree, was.tree), identical(now.fields, was.fields)
+  claim now.is_in_order()
+  claim every slot: Slot {
+    if now.state(slot) == was.state(slot) { now.is_balanced(slot) == was.is_balanced(slot) }
+  } by {
+    unfold was.is_balanced(slot)
+    unfold now.is_balanced(slot)
+  }
+
+  prove every slot: Slot {
+    if now.has(slot) { now.is_node(slot) }
+  } by {
+    unfold was.is_node(slot)
+    unfold now.is_node(slot)
   }
 }
 
-proof fn first_has_no_left_child(slots: Slots, tree: Chain, fields: Fields, top: Slot) {
-  require is_in_order(slots, tree, fields), tree.order().has(top)
-  decreases tree.order().rank(top)
-  claim linked_child(slots, fields, tree.order().at(tree.starts.at(top)), backward) == nil
-
-  left = linked_child(slots, fields, top, backward)
-  if left != nil { first_has_no_left_child(slots, tree, fields, left) }
-}
-
-// This is about the member that comes after a whole subtree.
-proof fn next_has_a_left_child(slots: Slots, tree: Chain, fields: Fields, top: Slot) {
-  require is_in_order(slots, tree, fields), tree.order().has(top)
-  decreases tree.order().rank(top)
-
-  spec next = tree.order().at(tree.limits.at(top))
-  claim next == nil or linked_child(slots, fields, next, backward) != nil
-
-  parent = linked_parent(slots, fields, top)
-  if parent != nil and linked_child(slots, fields, parent, forward) == top {
-    next_has_a_left_child(slots, tree, fields, parent)
-  }
+// Whether `now` is the same tree in the same pool, with the same records.
+spec fn View.leads_to(self, now: View) -> Bool {
+  identical(now.fields, @fields) and keeps_records(@slots, now.slots) and now.tree.has_its_ends()
 }

@@ -64,3 +64,23 @@ pub spec fn Numbers.shifted(self, least: Int, step: Int) -> Numbers {
 
   :moved(self, least, step)
 }
+
+// For the subtree under each member of a tree: its first rank, the rank after its last, and its
+// height.
+pub spec data Subtrees {
+  starts: Numbers = :zeros,
+  limits: Numbers = :zeros,
+  heights: Numbers = :zeros,
+}
+
+pub spec fn Subtrees.with_subtree(self, top: u32, start: Int, limit: Int, height: Int) -> Subtrees {
+  Subtrees {
+    starts: @starts.with_entry(top, start),
+    limits: @limits.with_entry(top, limit),
+    heights: @heights.with_entry(top, height),
+  }
+}
+
+pub spec fn Subtrees.with_height(self, top: u32, height: Int) -> Subtrees {
+  Subtrees { ..self, heights: @heights.with_entry(top, height) }
+}
