@@ -1,7 +1,7 @@
 // AVL trees with parent links. They know nothing of keys: `find_gap` asks the caller which way to
 // go. A record never moves, so rebalancing only rewrites links.
 
-part proofs/avl, proofs/avl_balance, proofs/avl_insertion, proofs/avl_rotation
+part proofs/avl, proofs/avl_balance, proofs/avl_insertion, proofs/avl_removal, proofs/avl_rotation
 
 import ./chains {
   Chain, Gap, Side, are_marked, backward, beside, can_insert, forward, keeps_records, only_relinked,
@@ -230,52 +230,134 @@ inline fn balance_after_growth(
 }
 
 pub fn remove(edit slots: Slots, edit tree: Chain, fields: Fields, slot: Slot) {
-  fields.specialize(fixed => remove_node(edit slots, edit tree, fixed, slot))
+  claim identical(tree.order(), (old tree).order().without(slot))
+  claim if is_tree(old slots, old tree, fields) and (old tree).order().has(slot) {
+    is_tree(slots, tree, fields)
+      and only_relinked(old slots, slots, fields, link_count, (old tree).order())
+      and slots.states.at((slot, fields.collection)) == 0
+  }
+
+  fields.specialize(fixed => {
+    prove identical(fixed, fields)
+    remove_node(edit slots, edit tree, fixed, slot)
+  })
 }
 
 inline fn remove_node(edit slots: Slots, edit tree: Chain, fields: Fields, slot: Slot) {
-  if tree.ends[backward] == slot { tree.ends[backward] = neighbor(slots, fields, slot, forward) }
-  if tree.ends[forward] == slot { tree.ends[forward] = neighbor(slots, fields, slot, backward) }
-  tree.size -= 1
+  claim identical(tree.order(), (old tree).order().without(slot))
+  claim if is_tree(old slots, old tree, fields) and (old tree).order().has(slot) {
+    is_tree(slots, tree, fields)
+      and only_relinked(old slots, slots, fields, link_count, (old tree).order())
+      and slots.states.at((slot, fields.collection)) == 0
+  }
 
-  var (parent, side) = detach(edit slots, edit tree, fields, slot)
+  (parent, side) = detach(edit slots, edit tree, fields, slot)
+  spec detached = view(slots, tree, fields)
   slots.set_state(slot, fields.collection, 0)
+  proof if view(old slots, old tree, fields).can_remove(slot) {
+    states_leave_the_rest(detached, view(slots, tree, fields))
+    prove view(slots, tree, fields).is_behind(parent, side, -1)
+  }
 
-  // The subtree on `side` of `parent` has shrunk by a level.
+  balance_after_shrinking(edit slots, edit tree, fields, parent, side)
+}
+
+// The subtree on one side of a record has shrunk by a level.
+inline fn balance_after_shrinking(
+  edit slots: Slots,
+  edit tree: Chain,
+  fields: Fields,
+  lowest: Slot,
+  shrunk_side: Side,
+) {
+  spec is_sound = view(old slots, old tree, fields).is_behind(lowest, shrunk_side, -1)
+  claim if is_sound {
+    is_tree(slots, tree, fields)
+      and only_relinked(old slots, slots, fields, link_count, tree.order())
+  }
+
+  var parent = lowest, side = shrunk_side
   while parent != nil {
+    invariant if is_sound {
+      view(slots, tree, fields).is_behind(parent, side, -1)
+        and only_relinked(old slots, slots, fields, link_count, tree.order())
+    }
+
     state = slots.state(parent, fields.collection)
+    prove if is_sound {
+      state == view(slots, tree, fields).state(parent) and state != 0
+    }
+
     if state == balanced {
-      slots.set_state(parent, fields.collection, leaning(opposite(side)))
+      set_balance(edit slots, tree, fields, parent, leaning(opposite(side)))
+      proof unfold view(slots, tree, fields).is_balanced(parent)
       return
     }
 
     var shrunk = parent
     if state == leaning(side) {
-      slots.set_state(parent, fields.collection, balanced)
+      set_balance(edit slots, tree, fields, parent, balanced)
     } else {
+      prove if is_sound {
+        view(slots, tree, fields).is_lopsided(parent, opposite(side))
+      }
+
       shrunk = rebalance(edit slots, edit tree, fields, parent, opposite(side))
+      proof unfold view(slots, tree, fields).is_balanced(shrunk)
       if slots.state(shrunk, fields.collection) != balanced { return }
     }
 
-    parent = parent_of(slots, fields, shrunk)
-    side = side_under(slots, fields, parent, shrunk)
+    spec now = view(slots, tree, fields)
+    prove if is_sound { now.is_resized(shrunk, now.height(shrunk) - 1) }
+    (parent, side) = climb(slots, edit tree, fields, shrunk, -1)
   }
 }
 
 // Closes the tree up without a record, and returns the parent and side of the subtree that shrank.
 inline fn detach(edit slots: Slots, edit tree: Chain, fields: Fields, slot: Slot) -> (Slot, Side) {
+  spec was = view(old slots, old tree, fields)
+  spec is_sound = was.can_remove(slot)
+  claim identical(tree.order(), was.order().without(slot))
+  claim if is_sound {
+    view(slots, tree, fields).is_behind(result.0, result.1, -1)
+      and only_relinked(old slots, slots, fields, link_count, was.order())
+  }
+
+  prove if is_sound { is_tree(slots, tree, fields) }
+  if tree.ends[backward] == slot { tree.ends[backward] = neighbor(slots, fields, slot, forward) }
+  if tree.ends[forward] == slot { tree.ends[forward] = neighbor(slots, fields, slot, backward) }
+  tree.count_out(slot)
+  prove if is_sound { tree.has_its_ends() }
+
+  proof unfold was.is_node(slot)
   parent = parent_of(slots, fields, slot)
   side = side_under(slots, fields, parent, slot)
   left = child_of(slots, fields, slot, backward)
   right = child_of(slots, fields, slot, forward)
+  prove if is_sound {
+    (parent, side, left, right)
+      == (was.parent(slot), was.side_of(slot), was.left(slot), was.right(slot))
+  }
+
   if left == nil or right == nil {
-    attach(edit slots, edit tree, fields, parent, side, if left == nil { right } else { left })
+    child = if left == nil { right } else { left }
+    attach(edit slots, edit tree, fields, parent, side, child)
+    tree.subtrees = proof_only(closed(tree.subtrees, was.rank(slot)))
+    proof if is_sound {
+      splice_keeps_order(was, view(slots, tree, fields), slot, child)
+    }
+
     return (parent, side)
   }
 
   // The next record has no left child, so it can come out and take this one's place.
   heir = furthest(slots, fields, right, backward)
   heir_parent = parent_of(slots, fields, heir)
+  proof if is_sound {
+    prove was.is_heir(slot, heir) and heir_parent == was.parent(heir)
+    heirs_relatives_differ(was, slot, heir)
+  }
+
   if heir != right {
     adopt(edit slots, fields, heir_parent, backward, child_of(slots, fields, heir, forward))
     adopt(edit slots, fields, heir, forward, right)
@@ -283,7 +365,16 @@ inline fn detach(edit slots: Slots, edit tree: Chain, fields: Fields, slot: Slot
 
   adopt(edit slots, fields, heir, backward, left)
   attach(edit slots, edit tree, fields, parent, side, heir)
+  prove if is_sound {
+    slots.is_valid() and identical(slots.links, was.links_after_succession(slot, heir))
+  }
+
   slots.set_state(heir, fields.collection, slots.state(slot, fields.collection))
+  tree.subtrees = proof_only(was.subtrees_after_succession(slot, heir))
+  proof if is_sound {
+    succession_keeps_order(was, view(slots, tree, fields), slot, heir)
+  }
+
   if heir == right { (heir, forward) } else { (heir_parent, backward) }
 }
 
