@@ -33,7 +33,13 @@ pub Chain is Equal {
 // The place between two adjacent records. Either is nil at that end of the chain.
 pub data Gap { previous: Slot, next: Slot }
 
-pub fn Chain.empty() -> Chain { Chain {} }
+pub fn Chain.empty() -> Chain {
+  claim result.is_empty()
+
+  Chain {}
+}
+
+pub spec fn Chain.is_empty(self) -> Bool { @size == 0 and @root == nil and @has_its_ends() }
 
 pub spec fn Chain.order(self) -> Order { @members }
 

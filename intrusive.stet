@@ -3,12 +3,15 @@
 
 pub module
 
-part cursors, linking, reading, updating
+part cursors, linking, reading, updating, validity
 
-import ./chains { Chain, Gap, Side, backward, forward, opposite }
-import ./layout { plan }
+import ./chains { Chain, Gap, Side, backward, beside, forward, opposite }
+import ./layout { group_of, is_plan_for, number_of, plan, plan_of }
 import ./lists
 import ./packed
+import ./proofs/orders { Order }
+import ./proofs/tables { Table }
+import ./proofs/threads { Threads }
 import ./slots { Fields, Slot, Slots, nil }
 import ./trees
 
@@ -17,7 +20,20 @@ pub trait Packed = packed.Packed
 pub type Kind = layout.Kind
 
 // `marks` has the place of each open cursor. It's empty when there are none.
-pub type Pool<L: Layout> { slots: Slots, chains: List<Chain>, marks: List<Mark<L>?> = [] }
+pub type Pool<L: Layout> {
+  slots: Slots,
+  chains: List<Chain>,
+  marks: List<Mark<L>?> = [],
+  // The chain that each slot went into when it last joined each collection.
+  homes: ProofOnly<Table<(Slot, Int), Int>> = proof_only(Table.filled(0)),
+}
+
+// `==` can't compare proof-only fields.
+Pool<L> is Equal {
+  fn equals(self, other: Pool<L>) -> Bool {
+    @slots == other.slots and @chains == other.chains and @marks == other.marks
+  }
+}
 
 // Refers to a record. After the record is removed its id finds nothing, until the same slot has
 // been reused 2^31 times. Use an id only with the pool that it came from. A record may hold one.
@@ -64,10 +80,20 @@ pub Refusal is Shown {
 
 // Allocates room for all the records at once.
 pub fn Pool.new(capacity: u32) -> Pool<L> {
-  Pool {
+  claim result.is_valid() and result.capacity() == capacity and result.size() == 0
+  claim every id: Id<L> { not result.holds(id) }
+
+  pool = Pool<L> {
     slots: Slots.new(capacity, L.count, plan<L>.link_count, L.Record.size),
     chains: List.filled(plan<L>.chain_count, Chain.empty()),
   }
+
+  proof {
+    unfold plan_of<L>()
+    threads.empty_chains_are_right(pool.threads())
+  }
+
+  pool
 }
 
 pub fn Pool.capacity(self) -> u32 { @slots.capacity }
@@ -82,11 +108,17 @@ pub fn Pool.link_width(self) -> Int { @slots.width }
 pub fn Pool.slot_size(self) -> Int { @slots.stride }
 
 pub inline fn Pool.has(self, id: Id<L>) -> Bool {
-  id.slot <= @slots.capacity and @slots.generation(id.slot) == id.generation
+  claim if @slots.is_valid() { result == @holds(id) }
+
+  id.slot <= @slots.capacity
+    and @slots.generation(id.slot) == id.generation
+    and @slots.is_filled(id.slot)
 }
 
 // Returns a copy of the record. To change it, call `update`.
 pub inline fn Pool.get(self, id: Id<L>) -> L.Record? {
+  claim if @is_threaded() { identical(result, @record_of(id)) }
+
   if @has(id) { @record(id.slot) } else { none }
 }
 

@@ -1,6 +1,8 @@
 // How a user declares a pool's collections, and the plan that says where each one's links go. The
 // plan is worked out when the program is built.
 
+part proofs/plans
+
 import type_parts { Nothing }
 import ./packed { Packed }
 
@@ -15,8 +17,12 @@ pub fn Kind.is_tree(self) -> Bool { self is :tree | :unique_tree }
 // A variant whose cases hold nothing, and are numbered from 0.
 pub trait Numbered: Plain + Equal reads, builds {
   internal const count: Int
+
   internal number(self) -> Int uses nothing
+    claim 0 <= result < Self.count
+
   internal with_number(number: Int) -> Self uses nothing
+    claim every case: Self { (case.number() == number) == identical(case, result) }
 }
 
 every variant of Nothing is Numbered {
@@ -78,13 +84,22 @@ pub data Placement {
 // `placements` has an item for each collection, by its number.
 pub data Plan { placements: List<Placement>, link_count: Size, chain_count: Size }
 
-pub const plan<L: Layout>: Plan = make_plan(
-  List.filled_by(L.count, number => L.with_number(number).kind()),
-  L.exclusive.map(set => set.map(collection => collection.number())),
-)
+pub const plan<L: Layout>: Plan = read_layout<L>()
+
+fn read_layout<L: Layout>() -> Plan {
+  claim is_plan_for<L>(result)
+
+  kinds = List.filled_by(L.count, number => L.with_number(number).kind())
+  exclusive = L.exclusive.map(set => set.map(collection => collection.number()))
+  prove every i, set in L.exclusive, collection: L {
+    exclusive[i].has(number_of(collection)) == set.has(collection)
+  }
+
+  make_plan(kinds, exclusive)
+}
 
 fn make_plan(kinds: [Kind], exclusive: [List<Int>]) -> Plan {
-  claim result.placements.size == kinds.size
+  claim result.placements.size == kinds.size and result.is_sound()
 
   // Each collection has all the links that it needs, and they're inside the record.
   claim every i, placement in result.placements {

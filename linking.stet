@@ -8,6 +8,8 @@ part of intrusive
 pub type Position<L> = back | front | before(Id<L>) | after(Id<L>)
 
 pub inline fn Pool.is_in(self, id: Id<L>, collection: L) -> Bool {
+  claim if @is_threaded() { result == @is_member(id, collection) }
+
   @has(id) and @is_linked(id.slot, collection)
 }
 
@@ -82,6 +84,8 @@ inline fn Pool.check_admits(self, collection: L, record: L.Record) fails Refusal
 }
 
 inline fn Pool.is_linked(self, slot: Slot, collection: L) -> Bool {
+  claim if @is_threaded() and @slots.holds(slot) { result == @has_linked(slot, collection) }
+
   @slots.state(slot, collection.number()) != 0
 }
 
@@ -126,11 +130,26 @@ inline fn Pool.unlink(edit self, slot: Slot, record: L.Record, collection: L) {
 }
 
 inline fn Pool.fields_of(self, collection: L) -> Fields {
+  claim result.collection == number_of(collection)
+  claim if @is_threaded() { @threads().has_fields(result) }
+
+  proof {
+    unfold plan_of<L>()
+    unfold plan_of<L>().is_sound()
+  }
+
   @slots.fields(collection.number(), plan<L>.placements[collection.number()].links.start)
 }
 
 // Which of the pool's chains a record with these values belongs in.
 inline fn chain_for<L: Layout>(collection: L, record: L.Record) -> Int {
+  claim result == home_for(collection, group_of(collection, record))
+
+  proof {
+    unfold plan_of<L>()
+    unfold group_of(collection, record)
+  }
+
   first = plan<L>.placements[collection.number()].first_chain
   if collection.kind() is :lists(_) { first + collection.group(record) } else { first }
 }

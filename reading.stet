@@ -4,24 +4,35 @@
 part of intrusive
 
 pub inline fn Pool.count(self, collection: L, group: Int? = none) -> Size {
+  claim if @is_valid() { result == @order_of(collection, group).size() }
+
   Int(@chains[chain_named(collection, group)].size)
 }
 
 pub inline fn Pool.first(self, collection: L, group: Int? = none) -> Id<L>? {
+  claim if @is_valid() { @names(result, @order_of(collection, group).at(0)) }
+
   @id_if_any(@chains[chain_named(collection, group)].ends[backward])
 }
 
 pub inline fn Pool.last(self, collection: L, group: Int? = none) -> Id<L>? {
+  spec order = @order_of(collection, group)
+  claim if @is_valid() { @names(result, order.at(order.size() - 1)) }
+
   @id_if_any(@chains[chain_named(collection, group)].ends[forward])
 }
 
 // Returns none at the end, and for a record that isn't in the collection.
 pub inline fn Pool.next(self, id: Id<L>, collection: L) -> Id<L>? {
+  claim if @is_valid() { @names(result, @slot_beside(id, collection, forward)) }
+
   if @is_in(id, collection) { @id_if_any(@neighbor(id.slot, collection, forward)) } else { none }
 }
 
 // Returns none at the start, and for a record that isn't in the collection.
 pub inline fn Pool.previous(self, id: Id<L>, collection: L) -> Id<L>? {
+  claim if @is_valid() { @names(result, @slot_beside(id, collection, backward)) }
+
   if @is_in(id, collection) { @id_if_any(@neighbor(id.slot, collection, backward)) } else { none }
 }
 
@@ -60,10 +71,20 @@ pub Members<L> is Iterator {
 }
 
 inline fn Pool.neighbor(self, slot: Slot, collection: L, side: Side) -> Slot {
+  spec is_sound = @is_threaded() and @has_linked(slot, collection)
+  claim if is_sound {
+    result == beside(@order_around(slot, collection), slot, side)
+  }
+
+  fields = @fields_of(collection)
+  proof if is_sound {
+    threads.chain_is_right(@threads(), fields, @home(slot, collection))
+  }
+
   if collection.kind().is_tree() {
-    trees.neighbor(@slots, @fields_of(collection), slot, side)
+    trees.neighbor(@slots, fields, slot, side)
   } else {
-    lists.neighbor(@slots, @fields_of(collection), slot, side)
+    lists.neighbor(@slots, fields, slot, side)
   }
 }
 
@@ -86,10 +107,15 @@ inline fn Pool.find_gap(self, tree: L, is_before: fn(L.Key) -> Bool) -> Gap {
 }
 
 inline fn Pool.id_if_any(self, slot: Slot) -> Id<L>? {
+  claim if @slots.can_use(slot) { @names(result, slot) }
+
   if slot == nil { none } else { @id_of(slot) }
 }
 
 inline fn chain_named<L: Layout>(collection: L, group: Int?) -> Int {
+  claim result == home_for(collection, group)
+  claim if is_plan_for<L>(plan_of<L>()) { plan_of<L>().owns(number_of(collection), result) }
+
   first = plan<L>.placements[collection.number()].first_chain
   :lists(count) = collection.kind() else {
     if group is not none { panic("only a collection whose kind is lists(n) has groups") }
