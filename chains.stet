@@ -112,3 +112,27 @@ pub spec fn only_relinked(
         or (members.has(slot) and collection == fields.collection)
     }
 }
+
+// Whatever else has changed, these members still have their links and states in one collection.
+pub spec fn keeps_members(
+  before: Slots,
+  after: Slots,
+  fields: Fields,
+  link_count: Int,
+  members: Order,
+) -> Bool {
+  after.is_valid()
+    and after.shape == before.shape
+    and (every slot: Slot {
+      if members.has(slot) {
+        after.holds(slot)
+          and after.states.at((slot, fields.collection))
+            == before.states.at((slot, fields.collection))
+      }
+    })
+    and every slot: Slot, link: Int {
+      if members.has(slot) and fields.first_link <= link < fields.first_link + link_count {
+        after.links.at((slot, link)) == before.links.at((slot, link))
+      }
+    }
+}

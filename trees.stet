@@ -4,8 +4,8 @@
 part proofs/avl, proofs/avl_balance, proofs/avl_insertion, proofs/avl_removal, proofs/avl_rotation
 
 import ./chains {
-  Chain, Gap, Side, are_marked, backward, beside, can_insert, forward, keeps_records, only_relinked,
-  opposite,
+  Chain, Gap, Side, are_marked, backward, beside, can_insert, forward, keeps_members, keeps_records,
+  only_relinked, opposite,
 }
 import ./proofs/orders { Order }
 import ./proofs/tables { Subtrees }

@@ -13,6 +13,31 @@ pub spec fn is_tree(slots: Slots, tree: Chain, fields: Fields) -> Bool {
   view(slots, tree, fields).is_right_except(nil)
 }
 
+pub proof fn stays_a_tree(before: Slots, after: Slots, tree: Chain, fields: Fields) {
+  require is_tree(before, tree, fields),
+    keeps_members(before, after, fields, link_count, tree.order())
+  claim is_tree(after, tree, fields)
+
+  (was, now) = (view(before, tree, fields), view(after, tree, fields))
+  prove was.is_right_except(nil)
+  prove every slot: Slot {
+    if was.has(slot) {
+      now.parent(slot) == was.parent(slot)
+        and now.left(slot) == was.left(slot)
+        and now.right(slot) == was.right(slot)
+    }
+  }
+
+  prove every slot: Slot {
+    if was.has(slot) { now.is_node(slot) and now.is_balanced(slot) }
+  } by {
+    unfold was.is_node(slot)
+    unfold now.is_node(slot)
+    unfold was.is_balanced(slot)
+    unfold now.is_balanced(slot)
+  }
+}
+
 // A tree at one moment.
 spec data View { slots: Slots, tree: Chain, fields: Fields }
 
