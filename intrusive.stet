@@ -6,9 +6,10 @@ pub module
 part cursors, linking, reading, updating, validity
 
 import ./chains { Chain, Gap, Side, backward, beside, forward, opposite }
-import ./layout { group_of, is_plan_for, number_of, plan, plan_of }
+import ./layout { group_of, is_plan_for, key_of, kind_of, number_of, plan, plan_of }
 import ./lists
 import ./packed
+import ./proofs/keys { Keys }
 import ./proofs/orders { Order }
 import ./proofs/tables { Table }
 import ./proofs/threads { Threads }
@@ -24,8 +25,9 @@ pub type Pool<L: Layout> {
   slots: Slots,
   chains: List<Chain>,
   marks: List<Mark<L>?> = [],
-  // The chain that each slot went into when it last joined each collection.
+  // The chain that each slot went into when it last joined each collection, and the key it had.
   homes: ProofOnly<Table<(Slot, Int), Int>> = proof_only(Table.filled(0)),
+  keys: ProofOnly<Table<(Slot, Int), L.Key?>> = proof_only(Table.filled(none)),
 }
 
 // `==` can't compare proof-only fields.

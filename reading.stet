@@ -38,7 +38,16 @@ pub inline fn Pool.previous(self, id: Id<L>, collection: L) -> Id<L>? {
 
 // Returns the first record that has this key.
 pub inline fn Pool.find(self, tree: L, key: L.Key) -> Id<L>? {
-  slot = @gap_before(tree, key).next
+  claim if @can_search(tree) { (result is not none) == @has_key(tree, key) }
+  claim if @can_search(tree) and result is some(id) { @key_in(id, tree) == key }
+
+  gap = @gap_before(tree, key)
+  slot = gap.next
+  proof if @can_search(tree) {
+    @tree_has_its_members(tree)
+    @keys_in(tree).a_split_finds_its_key(gap, key)
+  }
+
   if slot != nil and tree.key(@record(slot)) == key { @id_of(slot) } else { none }
 }
 
@@ -90,20 +99,64 @@ inline fn Pool.neighbor(self, slot: Slot, collection: L, side: Side) -> Slot {
 
 // The place just before any records that have this key.
 inline fn Pool.gap_before(self, tree: L, key: L.Key) -> Gap {
-  @find_gap(tree, other => other < key)
+  claim if @can_search(tree) { @is_split_at(result, tree, key, or_equal: false) }
+
+  gap = @find_gap(tree, other => other < key)
+  proof if @can_search(tree) { @keys_in(tree).neighbors_decide_a_split(gap, key, false) }
+
+  gap
 }
 
 // The place just after any records that have this key.
 inline fn Pool.gap_after(self, tree: L, key: L.Key) -> Gap {
-  @find_gap(tree, other => other <= key)
+  claim if @can_search(tree) { @is_split_at(result, tree, key, or_equal: true) }
+
+  gap = @find_gap(tree, other => other <= key)
+  proof if @can_search(tree) { @keys_in(tree).neighbors_decide_a_split(gap, key, true) }
+
+  gap
 }
 
 inline fn Pool.find_gap(self, tree: L, is_before: fn(L.Key) -> Bool) -> Gap {
+  spec order = @order_of(tree, none)
+  claim kind_of(tree) is :tree | :unique_tree
+  claim if @can_search(tree) { result.is_at(order, result.rank_in(order)) }
+  claim if @can_search(tree) and result.previous != nil {
+    @filed_key(result.previous, tree) is some(key) and is_before(key)
+  }
+
+  claim if @can_search(tree) and result.next != nil {
+    @filed_key(result.next, tree) is some(key) and not is_before(key)
+  }
+
   if not tree.kind().is_tree() { panic("only a tree can be searched by key") }
   chain = @chains[chain_named(tree, none)]
-  @fields_of(tree).specialize(
-    fields => trees.find_gap(@slots, chain, fields, slot => is_before(tree.key(@record(slot))))
-  )
+  fields = @fields_of(tree)
+  proof if @can_search(tree) {
+    @tree_has_its_members(tree)
+    threads.chain_is_right(@threads(), fields, home_for(tree, none))
+    prove trees.is_tree(@slots, chain, fields) and identical(chain.order(), order)
+  }
+
+  fields.specialize(fixed => {
+    prove identical(fixed, fields)
+    gap = trees.find_gap(@slots, chain, fixed, slot => is_before(@key_at(slot, tree)))
+    prove if @can_search(tree) { gap.is_at(order, gap.rank_in(order)) }
+    prove if @can_search(tree) {
+      (gap.previous == nil or @has_linked(gap.previous, tree))
+        and (gap.next == nil or @has_linked(gap.next, tree))
+    }
+
+    gap
+  })
+}
+
+inline fn Pool.key_at(self, slot: Slot, tree: L) -> L.Key {
+  claim if @can_search(tree) and kind_of(tree) is :tree | :unique_tree and @has_linked(slot, tree) {
+    identical(@filed_key(slot, tree), some(result))
+  }
+
+  tree.key(@record(slot))
 }
 
 inline fn Pool.id_if_any(self, slot: Slot) -> Id<L>? {

@@ -21,6 +21,14 @@ pub spec fn Pool.is_member(self, id: Id<L>, collection: L) -> Bool {
   @holds(id) and @has_linked(id.slot, collection)
 }
 
+pub spec fn Pool.key_in(self, id: Id<L>, tree: L) -> L.Key? {
+  if @is_member(id, tree) { @stored_key(id.slot, tree) } else { none }
+}
+
+pub spec fn Pool.has_key(self, tree: L, key: L.Key) -> Bool {
+  any slot: Slot { @has_linked(slot, tree) and @stored_key(slot, tree) == key }
+}
+
 // The number of records that come before a member, in its list or tree.
 pub spec fn Pool.rank_of(self, id: Id<L>, collection: L) -> Int {
   @order_around(id.slot, collection).rank(id.slot)
@@ -59,6 +67,7 @@ spec fn Pool.is_threaded(self) -> Bool {
   is_plan_for<L>(plan_of<L>())
     and @threads().are_right()
     and @slots.shape.record_size == L.Record.size
+    and every tree: L { @is_sorted(tree) }
 }
 
 // Each member is where its record's present values say that it belongs.
@@ -72,6 +81,52 @@ spec fn Pool.is_up_to_date(self, collection: L) -> Bool {
 
 spec fn Pool.is_filed_by(self, slot: Slot, collection: L, record: L.Record) -> Bool {
   @home(slot, collection) == home_for(collection, group_of(collection, record))
+    and identical(@filed_key(slot, collection), key_of(collection, record))
+}
+
+spec fn Pool.filed_key(self, slot: Slot, tree: L) -> L.Key? { @keys.at((slot, number_of(tree))) }
+
+spec fn Pool.stored_key(self, slot: Slot, tree: L) -> L.Key? {
+  if @slots.record_at<L.Record>(slot) is some(record) { key_of(tree, record) } else { none }
+}
+
+spec fn Pool.keys_in(self, tree: L) -> Keys<L.Key> {
+  Keys {
+    order: @order_of(tree, none),
+    all: @keys,
+    tree: number_of(tree),
+    is_unique: kind_of(tree) == :unique_tree,
+  }
+}
+
+spec fn Pool.is_sorted(self, tree: L) -> Bool {
+  kind_of(tree) is :list | :lists(_) or @keys_in(tree).rise()
+}
+
+// Whether a gap comes after just the members with lower keys, and with equal ones if `or_equal`.
+spec fn Pool.is_split_at(self, gap: Gap, tree: L, key: L.Key, or_equal: Bool) -> Bool {
+  order = @order_of(tree, none)
+  gap.is_at(order, gap.rank_in(order))
+    and @keys_in(tree).split_at(gap.rank_in(order), key, or_equal)
+}
+
+spec fn Pool.can_search(self, tree: L) -> Bool { @is_threaded() and @is_up_to_date(tree) }
+
+// A tree has one chain, and goes by the keys that its records have now.
+proof fn Pool.tree_has_its_members(self, tree: L) {
+  require @can_search(tree), kind_of(tree) is :tree | :unique_tree
+  claim plan_of<L>().owns(number_of(tree), home_for(tree, none))
+  claim every slot: Slot { @order_of(tree, none).has(slot) == @has_linked(slot, tree) }
+  claim every slot: Slot {
+    if @has_linked(slot, tree) {
+      @home(slot, tree) == home_for(tree, none)
+        and identical(@filed_key(slot, tree), @stored_key(slot, tree))
+    }
+  }
+
+  prove every chain: Int {
+    plan_of<L>().owns(number_of(tree), chain) == (chain == home_for(tree, none))
+  }
 }
 
 // Whether this is the id of the record in that slot, or else none for nil.

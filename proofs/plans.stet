@@ -54,6 +54,12 @@ pub spec fn group_of<L: Layout>(collection: L, record: L.Record) -> Int? {
   if collection.kind() is :lists(_) { collection.group(record) } else { none }
 }
 
+pub spec fn key_of<L: Layout>(collection: L, record: L.Record) -> L.Key? {
+  opaque
+
+  if collection.kind() is :tree | :unique_tree { collection.key(record) } else { none }
+}
+
 // From here on, a collection is its number.
 
 pub spec fn Plan.is_sound(self) -> Bool {
