@@ -3,10 +3,10 @@
 
 pub module
 
-part cursors, linking, reading, updating, validity
+part cursors, linking, reading, updating, validity, proofs/changes
 
-import ./chains { Chain, Gap, Side, backward, beside, forward, opposite }
-import ./layout { group_of, is_plan_for, key_of, kind_of, number_of, plan, plan_of }
+import ./chains { Chain, Gap, Side, backward, beside, can_insert, forward, keeps_records, opposite }
+import ./layout { are_exclusive, group_of, is_plan_for, key_of, kind_of, number_of, plan, plan_of }
 import ./lists
 import ./packed
 import ./proofs/keys { Keys }

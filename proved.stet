@@ -2,6 +2,7 @@
 // this gives it a layout with each kind of collection, and makes each call that changes a pool.
 
 import ./intrusive { Id, Kind, Layout, Pool, Position, Refusal }
+import ./layout { are_exclusive }
 
 pub data Job { number: u32, owner: u8, deadline: Int }
 pub type Jobs = ready | blocked | sleeping | owned | by_deadline | by_number
@@ -77,12 +78,15 @@ pub fn move_into_another(
   to: Jobs,
   at: Position<Jobs>,
 ) fails Refusal {
-  claim if shares_links(held)
+  claim if (old pool).is_valid()
+      and shares_links(held)
       and shares_links(to)
       and (old pool).is_in(id, held)
       and held != from
       and to != from {
     fails
+  } by {
+    cases to, held
   }
 
   pool.move(id, from, to, at)

@@ -34,6 +34,51 @@ pub spec fn Pool.rank_of(self, id: Id<L>, collection: L) -> Int {
   @order_around(id.slot, collection).rank(id.slot)
 }
 
+// Whether a collection has a place for a record with these values.
+pub spec fn Pool.admits(self, collection: L, record: L.Record) -> Bool {
+  match kind_of(collection) {
+    :list | :tree => true
+    :lists(count) => group_of(collection, record) is some(group) and 0 <= group < count
+    :unique_tree => key_of(collection, record) is some(key) and not @has_key(collection, key)
+  }
+}
+
+// Whether a record may join a collection, once it has left `leaving`.
+pub spec fn Pool.can_join(self, id: Id<L>, collection: L, at: Position<L>, leaving: L?) -> Bool {
+  opaque
+
+  record = @record_of(id) else return false
+  @has_position(id.slot, record, collection, at)
+    and (leaving == collection
+      or (not @is_member(id, collection) and @admits(collection, record) and every rival: L {
+        if are_exclusive(collection, rival) and leaving != rival { not @is_member(id, rival) }
+      }))
+}
+
+// The pool is valid, and every other record has the values and the collections that it had.
+pub spec fn Pool.differs_only_at(self, id: Id<L>, was: Pool<L>) -> Bool {
+  @is_valid()
+    and (every other: Id<L> {
+      other == id or identical(@record_of(other), was.record_of(other))
+    })
+    and every other: Id<L>, collection: L {
+      other == id or @is_member(other, collection) == was.is_member(other, collection)
+    }
+}
+
+spec fn Pool.has_position(
+  self,
+  slot: Slot,
+  record: L.Record,
+  collection: L,
+  at: Position<L>,
+) -> Bool {
+  :before(neighbor) | :after(neighbor) = at else return true
+  neighbor.slot != slot
+    and @is_member(neighbor, collection)
+    and @home(neighbor.slot, collection) == home_for(collection, group_of(collection, record))
+}
+
 spec fn Pool.threads(self) -> Threads {
   Threads { plan: plan_of<L>(), slots: @slots, chains: @chains, homes: @homes }
 }

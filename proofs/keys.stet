@@ -59,3 +59,37 @@ pub proof fn Keys.a_split_finds_its_key(self, gap: Gap, key: K) {
   unfold @rise()
   unfold @split_at(gap.rank_in(@order), key, false)
 }
+
+pub proof fn Keys.a_part_still_rises(self, whole: Keys<K>) {
+  require whole.rise(), @is_unique == whole.is_unique
+  require every slot: Slot { identical(@at(slot), whole.at(slot)) }
+  require every one: Slot, other: Slot {
+    if 0 <= @order.rank(one) < @order.rank(other) {
+      0 <= whole.order.rank(one) < whole.order.rank(other)
+    }
+  }
+
+  claim @rise()
+
+  unfold whole.rise()
+}
+
+pub proof fn Keys.a_key_fits_at_its_split(self, was: Keys<K>, slot: Slot, rank: Int, key: K) {
+  require was.rise(), was.split_at(rank, key, true), @is_unique == was.is_unique
+  require slot != nil, not was.order.has(slot), 0 <= rank <= was.order.size()
+  require identical(@order, was.order.with_member(slot, rank))
+  require every other: Slot {
+    identical(@at(other), if other == slot { some(key) } else { was.at(other) })
+  }
+
+  require every other: Slot {
+    if was.order.has(other) {
+      was.at(other) is some(held) and not (@is_unique and held == key)
+    }
+  }
+
+  claim @rise()
+
+  unfold was.rise()
+  unfold was.split_at(rank, key, true)
+}
