@@ -126,35 +126,102 @@ pub inline fn Pool.get(self, id: Id<L>) -> L.Record? {
 
 // Adds a record, and has it join each of these collections. If one refuses it, it isn't added.
 pub inline fn Pool.add(edit self, record: L.Record, collections: [L] = []) -> Id<L> fails Refusal {
+  spec was = old self
   claim if fails { identical(self, old self) }
+  claim if was.is_valid() {
+    succeeds == (was.size() < was.capacity() and was.can_add(record, collections))
+  }
+
+  claim if was.is_valid() and succeeds {
+    @differs_only_at(result, was)
+      and not was.holds(result)
+      and @size() == was.size() + 1
+      and identical(@record_of(result), some(record))
+      and every c: L { @is_member(result, c) == collections.has(c) }
+  }
 
   if @slots.is_full() { fail :full }
+  @check_add(record, collections)
+  slot = @slots.fill(record)
+  proof if was.is_valid() { @storing_keeps_validity(was, slot) }
+  prove if was.is_valid() { @can_add(record, collections) }
+  @link_all(slot, record, collections)
+  id = @id_of(slot)
+  proof if was.is_valid() { @one_record_changed(was, id, record) }
+  id
+}
+
+inline fn Pool.check_add(self, record: L.Record, collections: [L]) fails Refusal {
+  claim if @is_valid() { succeeds == @can_add(record, collections) }
+
   for i, collection in collections {
-    for earlier in collections[..i] {
-      if earlier == collection { fail :already_in(collection.number()) }
-      if plan<L>.placements[collection.number()].rivals.has(earlier.number()) {
-        fail :excluded_by(earlier.number())
+    invariant if @is_valid() { @can_add(record, collections[..i]) }
+
+    for j, earlier in collections[..i] {
+      invariant if @is_valid() {
+        every k in 0..j {
+          collections[k] != collection and not are_exclusive(collection, collections[k])
+        }
       }
+
+      if earlier == collection { fail :already_in(collection.number()) }
+      if are_rivals(collection, earlier) { fail :excluded_by(earlier.number()) }
     }
 
     @check_admits(collection, record)
   }
+}
 
-  slot = @slots.fill(record)
-  for collection in collections { @link(slot, record, collection, :back) }
-  @id_of(slot)
+inline fn are_rivals<L: Layout>(one: L, other: L) -> Bool {
+  claim if is_plan_for<L>(plan_of<L>()) and one != other { result == are_exclusive(one, other) }
+
+  plan<L>.placements[one.number()].rivals.has(other.number())
+}
+
+inline fn Pool.link_all(edit self, slot: Slot, record: L.Record, collections: [L]) {
+  spec was = old self
+  spec is_sound = was.can_link_all(slot, record, collections)
+  claim if is_sound { @has_joined_all(was, slot, collections) }
+
+  for i, collection in collections {
+    invariant if is_sound { @has_joined_all(was, slot, collections[..i]) }
+
+    spec before = self
+    proof if is_sound { @can_link_the_next(was, slot, record, collections, i) }
+    @link(slot, record, collection, :back)
+    proof if is_sound { @linked_the_next(before, was, slot, record, collections, i) }
+  }
 }
 
 // Takes a record out of every collection and out of the pool. Returns it, or none if it had already
 // been removed.
 pub fn Pool.remove(edit self, id: Id<L>) -> L.Record? {
+  spec was = old self
+  claim if was.is_valid() { identical(result, was.record_of(id)) }
+  claim if was.is_valid() { @differs_only_at(id, was) and not @holds(id) }
+  claim if result is none { identical(self, was) } else { @size() == was.size() - 1 }
+
   record = try @get(id)
   for number in 0..L.count {
+    invariant if was.is_valid() { @has_left_the_first(was, id.slot, number) }
+
     collection = L.with_number(number)
+    prove number_of(collection) == number
+    prove if was.is_valid() and @has_linked(id.slot, collection) {
+      @is_filed_by(id.slot, collection, record)
+    }
+
     if @is_linked(id.slot, collection) { @unlink(id.slot, record, collection) }
   }
 
+  spec unlinked = self
+  prove if was.is_valid() { @is_valid() }
   @slots.vacate(id.slot)
+  proof if was.is_valid() {
+    @storing_keeps_validity(unlinked, id.slot)
+    @one_record_changed(was, id, record)
+  }
+
   record
 }
 

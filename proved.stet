@@ -57,7 +57,11 @@ spec fn shares_links(collection: Jobs) -> Bool { collection is :ready | :blocked
 
 pub fn add_to_two(edit pool: Pool<Jobs>, job: Job, collections: [Jobs]) fails Refusal {
   claim every i in 0..collections.size, j in 0..i {
-    if shares_links(collections[i]) and shares_links(collections[j]) { fails }
+    if (old pool).is_valid() and shares_links(collections[i]) and shares_links(collections[j]) {
+      fails
+    }
+  } by {
+    unfold are_exclusive(collections[i], collections[j])
   }
 
   _ = pool.add(job, collections)

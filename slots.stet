@@ -227,6 +227,10 @@ inline fn Slots.take_vacant(edit self) -> Slot {
 pub inline fn Slots.vacate(edit self, slot: Slot) {
   claim if (old self).is_valid() and (old self).holds(slot) { @is_valid() and not @holds(slot) }
   claim @size == old @size - 1
+  claim every other: Slot, link: Int {
+    other == slot or @links.at((other, link)) == (old @links).at((other, link))
+  }
+
   claim every other: Slot {
     other == slot or @generations.at(other) == (old @generations).at(other)
   }

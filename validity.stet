@@ -55,6 +55,15 @@ pub spec fn Pool.can_join(self, id: Id<L>, collection: L, at: Position<L>, leavi
       }))
 }
 
+pub spec fn Pool.can_add(self, record: L.Record, collections: [L]) -> Bool {
+  (every collection in collections { @admits(collection, record) })
+    and every i, collection in collections {
+      every j in 0..i {
+        collections[j] != collection and not are_exclusive(collection, collections[j])
+      }
+    }
+}
+
 // The pool is valid, and every other record has the values and the collections that it had.
 pub spec fn Pool.differs_only_at(self, id: Id<L>, was: Pool<L>) -> Bool {
   @is_valid()

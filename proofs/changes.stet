@@ -190,3 +190,90 @@ proof fn Pool.one_record_changed(self, was: Pool<L>, id: Id<L>, record: L.Record
 
   claim @differs_only_at(id, was)
 }
+
+// A slot that's in no collection has been filled or vacated.
+proof fn Pool.storing_keeps_validity(self, was: Pool<L>, slot: Slot) {
+  require was.is_valid(), identical(self, Pool { ..was, slots: @slots })
+  require @slots.is_valid(),
+    @slots.shape == was.slots.shape,
+    identical(@slots.states, was.slots.states)
+  require every number: Int { not was.threads().is_linked(slot, number) }
+  require @keeps_other_slots(was, slot)
+  require every other: Slot, link: Int {
+    if @slots.holds(other) {
+      @slots.links.at((other, link)) == was.slots.links.at((other, link))
+    }
+  }
+
+  claim @is_valid()
+  claim every collection: L, record: L.Record {
+    @admits(collection, record) == was.admits(collection, record)
+  }
+
+  threads.storing_keeps_threads(was.threads(), @threads())
+}
+
+spec fn Pool.can_link_all(self, slot: Slot, record: L.Record, collections: [L]) -> Bool {
+  @is_valid()
+    and @can_add(record, collections)
+    and @slots.holds(slot)
+    and identical(@slots.record_at<L.Record>(slot), some(record))
+    and every collection: L { not @has_linked(slot, collection) }
+}
+
+spec fn Pool.has_joined_all(self, was: Pool<L>, slot: Slot, collections: [L]) -> Bool {
+  @is_valid()
+    and keeps_records(was.slots, @slots)
+    and @keeps_other_slots(was, slot)
+    and every collection: L { @has_linked(slot, collection) == collections.has(collection) }
+}
+
+proof fn Pool.can_link_the_next(
+  self,
+  was: Pool<L>,
+  slot: Slot,
+  record: L.Record,
+  collections: [L],
+  i: Size,
+) {
+  require i < collections.size, was.can_link_all(slot, record, collections)
+  require @has_joined_all(was, slot, collections[..i])
+  claim @can_link(slot, record, collections[i], :back)
+
+  prove was.admits(collections[i], record)
+  prove @admits(collections[i], record)
+  prove every rival: Int {
+    if plan_of<L>().are_rivals(number_of(collections[i]), rival) {
+      not @threads().is_linked(slot, rival)
+    }
+  } by {
+    prove number_of(L.with_number(rival)) == rival
+  }
+}
+
+proof fn Pool.linked_the_next(
+  self,
+  before: Pool<L>,
+  was: Pool<L>,
+  slot: Slot,
+  record: L.Record,
+  collections: [L],
+  i: Size,
+) {
+  require i < collections.size, identical(was.slots.record_at<L.Record>(slot), some(record))
+  require before.has_joined_all(was, slot, collections[..i]),
+    @has_joined(before, slot, record, collections[i])
+  claim @has_joined_all(was, slot, collections[..i + 1])
+}
+
+// The slot is out of the collections with the lowest numbers.
+spec fn Pool.has_left_the_first(self, was: Pool<L>, slot: Slot, count: Int) -> Bool {
+  @is_threaded()
+    and keeps_records(was.slots, @slots)
+    and identical(@homes, was.homes)
+    and identical(@keys, was.keys)
+    and every other: Slot, number: Int {
+      @threads().is_linked(other, number)
+        == (was.threads().is_linked(other, number) and (other != slot or number >= count))
+    }
+}
