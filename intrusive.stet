@@ -3,7 +3,7 @@
 
 pub module
 
-part cursors, linking, reading, updating, validity, proofs/changes
+part cursors, linking, reading, updating, validity, proofs/changes, proofs/updates
 
 import ./chains { Chain, Gap, Side, backward, beside, can_insert, forward, keeps_records, opposite }
 import ./layout { are_exclusive, group_of, is_plan_for, key_of, kind_of, number_of, plan, plan_of }
@@ -29,6 +29,10 @@ pub type Pool<L: Layout> {
   homes: ProofOnly<Table<(Slot, Int), Int>> = proof_only(Table.filled(0)),
   keys: ProofOnly<Table<(Slot, Int), L.Key?>> = proof_only(Table.filled(none)),
 }
+  // A walk's visitor can only change the pool through the other methods.
+  claim every pub method except [walk] {
+    if (old self).is_valid() { @is_valid() }
+  }
 
 // `==` can't compare proof-only fields.
 Pool<L> is Equal {

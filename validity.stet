@@ -64,6 +64,20 @@ pub spec fn Pool.can_add(self, record: L.Record, collections: [L]) -> Bool {
     }
 }
 
+pub spec fn Pool.can_set(self, id: Id<L>, record: L.Record) -> Bool {
+  current = @record_of(id) else return false
+  every collection: L {
+    if @is_member(id, collection) and moves_in(collection, current, record) {
+      @admits(collection, record)
+    }
+  }
+}
+
+spec fn moves_in<L: Layout>(collection: L, before: L.Record, after: L.Record) -> Bool {
+  group_of(collection, before) != group_of(collection, after)
+    or key_of(collection, before) != key_of(collection, after)
+}
+
 // The pool is valid, and every other record has the values and the collections that it had.
 pub spec fn Pool.differs_only_at(self, id: Id<L>, was: Pool<L>) -> Bool {
   @is_valid()
