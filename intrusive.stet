@@ -86,7 +86,8 @@ pub Refusal is Shown {
 
 // Allocates room for all the records at once.
 pub fn Pool.new(capacity: u32) -> Pool<L> {
-  claim result.is_valid() and result.capacity() == capacity and result.size() == 0
+  claim if packed.is_lossless<L.Record>() { result.is_valid() }
+  claim result.capacity() == capacity and result.size() == 0
   claim every id: Id<L> { not result.holds(id) }
 
   pool = Pool<L> {

@@ -21,6 +21,29 @@ pub trait Packed: Plain reads, builds {
     require 0 <= at <= bytes.size - Self.size
 }
 
+// Whether each value of a type reads back as it was stored. The pool's proofs suppose that its
+// records do, and proved.stet proves it for some types.
+pub spec fn is_lossless<R: Packed>() -> Bool {
+  opaque
+
+  every value: R, bytes: List<u8> {
+    if stored(value, bytes) is some(written) { identical(unpacked<R>(written), some(value)) }
+  }
+}
+
+// Only proofs call this. They can't call `store`, since it edits its argument.
+pub fn stored<R: Packed>(value: R, take bytes: List<u8>) -> List<u8>? {
+  if bytes.size != R.size { return none }
+  value.store(edit bytes, 0)
+  bytes
+}
+
+pub spec fn unpacked<R: Packed>(bytes: [u8]) -> R? {
+  opaque
+
+  if bytes.size == R.size { R.load(bytes, 0) } else { none }
+}
+
 const corrupt = "these bytes weren't written by Packed.store"
 
 u8 is Packed {

@@ -1,8 +1,9 @@
-// This file is only here for its proofs. Generic code is proved for the types that it's given, so
-// this gives it a layout with each kind of collection, and makes each call that changes a pool.
+// This file is only here for its proofs. It makes each call that changes a pool, on a layout with
+// each kind of collection, and then on any layout at all.
 
 import ./intrusive { Id, Kind, Layout, Pool, Position, Refusal }
 import ./layout { are_exclusive }
+import ./packed
 
 pub data Job { number: u32, owner: u8, deadline: Int }
 pub type Jobs = ready | blocked | sleeping | owned | by_deadline | by_number
@@ -95,3 +96,23 @@ pub fn move_into_another(
 
   pool.move(id, from, to, at)
 }
+
+// This has no claim, so Stet proves the calls that it makes for every layout, and not just for the
+// ones in this package. Don't give it one.
+pub fn call_each<L: Layout>(
+  edit pool: Pool<L>,
+  record: L.Record,
+  collections: [L],
+  from: L,
+  to: L,
+  at: Position<L>,
+) fails Refusal {
+  id = pool.add(record, collections)
+  pool.join(id, to, at)
+  pool.move(id, from, to, at)
+  pool.leave(id, from)
+  pool.update(id, (edit values) => values = record)
+  _ = pool.remove(id)
+}
+
+pub proof fn jobs_read_back() { claim packed.is_lossless<Job>() }

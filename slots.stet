@@ -6,7 +6,7 @@
 
 part proofs/bytes
 
-import ./packed { Packed }
+import ./packed { Packed, is_lossless, stored, unpacked }
 import ./proofs/orders { Order }
 import ./proofs/tables { Table }
 
@@ -189,7 +189,8 @@ pub inline fn Slots.fill<R: Packed>(edit self, record: R) -> Slot {
     @is_valid() and result != nil and not (old self).holds(result) and @holds(result)
   }
 
-  claim @size == old @size + 1 and identical(@record_at<R>(result), some(record))
+  claim @size == old @size + 1
+  claim if is_lossless<R>() { identical(@record_at<R>(result), some(record)) }
   claim every other: Slot {
     if other != result {
       @generations.at(other) == (old @generations).at(other)
@@ -244,12 +245,6 @@ pub inline fn Slots.vacate(edit self, slot: Slot) {
 
 pub spec fn Slots.record_at<R: Packed>(self, slot: Slot) -> R? { unpacked<R>(@records.at(slot)) }
 
-spec fn unpacked<R: Packed>(bytes: [u8]) -> R? {
-  opaque
-
-  if bytes.size == R.size { R.load(bytes, 0) } else { none }
-}
-
 // Slicing first leaves one bounds test, however many fields the record has.
 pub inline fn Slots.record<R: Packed>(self, slot: Slot) -> R {
   claim if @can_use(slot) and R.size == @shape.record_size {
@@ -262,13 +257,15 @@ pub inline fn Slots.record<R: Packed>(self, slot: Slot) -> R {
 
 pub inline fn Slots.set_record<R: Packed>(edit self, slot: Slot, record: R) {
   claim if (old self).can_use(slot) and R.size == @shape.record_size { @is_valid() }
-  claim identical(@record_at<R>(slot), some(record))
+  claim if is_lossless<R>() { identical(@record_at<R>(slot), some(record)) }
   claim every other: Slot {
     other == slot or @records.at(other) == (old @records).at(other)
   }
 
   at = @start(slot) + @record_at
   record.store(edit @bytes[at..at + R.size], 0)
+  prove stored(record, (old @bytes)[at..at + R.size]) is some(written)
+    and written == @bytes[at..at + R.size]
   @records = proof_only(@records.with_entry(slot, @bytes[at..at + R.size]))
 }
 

@@ -5,7 +5,9 @@ part of intrusive
 
 // A new pool is valid, and each call keeps it so. proved.stet says what follows from that.
 pub spec fn Pool.is_valid(self) -> Bool {
-  @is_threaded() and every collection: L { @is_up_to_date(collection) }
+  packed.is_lossless<L.Record>()
+    and @is_threaded()
+    and every collection: L { @is_up_to_date(collection) }
 }
 
 // What `has`, `get` and `is_in` return.

@@ -18,17 +18,12 @@ spec fn Pool.has_joined(self, was: Pool<L>, slot: Slot, record: L.Record, collec
 }
 
 spec fn Pool.has_filed(self, was: Pool<L>, slot: Slot, record: L.Record, collection: L) -> Bool {
-  identical(
-    @homes,
-    was.homes.with_entry(
-      (slot, number_of(collection)),
-      home_for(collection, group_of(collection, record)),
-    ),
-  )
-    and identical(
-      @keys,
-      was.keys.with_entry((slot, number_of(collection)), key_of(collection, record)),
-    )
+  @is_filed_by(slot, collection, record) and every other: Slot, number: Int {
+    if other != slot or number != number_of(collection) {
+      @homes.at((other, number)) == was.homes.at((other, number))
+        and identical(@keys.at((other, number)), was.keys.at((other, number)))
+    }
+  }
 }
 
 // What `unlink` does.
@@ -264,6 +259,20 @@ proof fn Pool.linked_the_next(
   require before.has_joined_all(was, slot, collections[..i]),
     @has_joined(before, slot, record, collections[i])
   claim @has_joined_all(was, slot, collections[..i + 1])
+
+  prove every collection: L {
+    @has_linked(slot, collection)
+      == (collection == collections[i] or before.has_linked(slot, collection))
+  }
+
+  prove @keeps_other_slots(before, slot)
+  prove every collection: L {
+    collection == collections[i] or @keeps_place(before, slot, collection)
+  }
+
+  prove @is_filed_by(slot, collections[i], record)
+
+  @one_record_changed(before, Id { slot, generation: @slots.generations.at(slot) }, record)
 }
 
 // The slot is out of the collections with the lowest numbers.

@@ -227,7 +227,11 @@ pub proof fn linking_keeps_threads(
   require is_relinking(was, now, fields, chain, now.order(chain))
   require was.can_link(slot, fields.collection), 0 <= rank <= was.order(chain).size()
   require identical(now.order(chain), was.order(chain).with_member(slot, rank))
-  require identical(now.homes, was.homes.with_entry((slot, fields.collection), chain))
+  require every other: Slot, number: Int {
+    now.home(other, number)
+      == if other == slot and number == fields.collection { chain } else { was.home(other, number) }
+  }
+
   claim now.are_right() and now.differs_by(was, slot, fields.collection, true)
 
   prove slot != nil and not was.order(chain).has(slot)

@@ -70,6 +70,13 @@ proof fn Update.relinking_advances(
     now.has_joined(unlinked, @id.slot, @record, collection)
   claim @has_reached(now, number_of(collection) + 1)
 
+  prove now.keeps_other_slots(before, @id.slot)
+  prove every other: L {
+    other == collection or now.keeps_place(before, @id.slot, other)
+  }
+
+  prove now.has_linked(@id.slot, collection) and now.is_filed_by(@id.slot, collection, @record)
+
   unfold @has_filed(before, number_of(collection))
   unfold @has_filed(now, number_of(collection) + 1)
 }
