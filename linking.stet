@@ -27,7 +27,9 @@ pub inline fn Pool.join(edit self, id: Id<L>, collection: L, at: Position<L> = :
 
   record = @get(id) else fail :removed
   @check_join(id, record, collection, at, leaving: none)
+  proof if was.is_valid() { @a_joiner_can_link(id, record, collection, at) }
   @link(id.slot, record, collection, at)
+  proof if was.is_valid() { @one_record_changed(was, id, record) }
 }
 
 // Leaves one collection and joins another, or does neither. They may be exclusive, or the same.

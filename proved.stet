@@ -4,6 +4,7 @@
 import ./intrusive { Id, Kind, Layout, Pool, Position, Refusal }
 import ./layout { are_exclusive }
 import ./packed
+import ./rules
 
 pub data Job { number: u32, owner: u8, deadline: Int }
 pub type Jobs = ready | blocked | sleeping | owned | by_deadline | by_number
@@ -111,7 +112,7 @@ pub fn call_each<L: Layout>(
   pool.join(id, to, at)
   pool.move(id, from, to, at)
   pool.leave(id, from)
-  pool.update(id, (edit values) => values = record)
+  rules.update_to(edit pool, id, record)
   _ = pool.remove(id)
 }
 

@@ -3,7 +3,7 @@
 
 part of intrusive
 
-// A new pool is valid, and each call keeps it so. proved.stet says what follows from that.
+// A new pool is valid, and each call keeps it so. rules.stet says what follows from that.
 pub spec fn Pool.is_valid(self) -> Bool {
   packed.is_lossless<L.Record>()
     and @is_threaded()
@@ -196,6 +196,41 @@ proof fn Pool.tree_has_its_members(self, tree: L) {
 
   prove every chain: Int {
     plan_of<L>().owns(number_of(tree), chain) == (chain == home_for(tree, none))
+  }
+}
+
+pub proof fn Pool.a_member_is_in_its_group(self, id: Id<L>, record: L.Record, collection: L) {
+  spec order = @order_around(id.slot, collection)
+
+  require @is_valid(), @is_member(id, collection), identical(@record_of(id), some(record))
+
+  claim order.has(id.slot)
+    and @home(id.slot, collection) == home_for(collection, group_of(collection, record))
+  claim every slot: Slot {
+    if order.has(slot) {
+      @has_linked(slot, collection) and @home(slot, collection) == @home(id.slot, collection)
+    }
+  }
+}
+
+pub proof fn Pool.ranks_follow_keys(self, tree: L, one: Id<L>, other: Id<L>) {
+  require @is_valid(),
+    kind_of(tree) is :tree | :unique_tree,
+    @is_member(one, tree),
+    @is_member(other, tree)
+  claim one == other or @rank_of(one, tree) != @rank_of(other, tree)
+  claim if @rank_of(one, tree) < @rank_of(other, tree) {
+    @record_of(one) is some(low)
+      and @record_of(other) is some(high)
+      and (tree.key(low) < tree.key(high)
+        or (kind_of(tree) == :tree and tree.key(low) == tree.key(high)))
+  }
+
+  @tree_has_its_members(tree)
+  unfold @keys_in(tree).rise()
+  if @record_of(one) is some(low) and @record_of(other) is some(high) {
+    unfold key_of(tree, low)
+    unfold key_of(tree, high)
   }
 }
 

@@ -127,6 +127,30 @@ proof fn Pool.unlinking_leaves(self, was: Pool<L>, slot: Slot, collection: L, fi
   }
 }
 
+proof fn Pool.a_joiner_can_link(self, id: Id<L>, record: L.Record, to: L, at: Position<L>) {
+  require @is_valid(), identical(@record_of(id), some(record)), @can_join(id, to, at, none)
+  claim @can_link(id.slot, record, to, at)
+
+  unfold @can_join(id, to, at, none)
+  @rivals_have_names(id.slot, to)
+}
+
+// The plan goes by numbers, and the claims by the layout's cases.
+proof fn Pool.rivals_have_names(self, slot: Slot, collection: L) {
+  require is_plan_for<L>(plan_of<L>())
+  require every rival: L {
+    if are_exclusive(collection, rival) { not @has_linked(slot, rival) }
+  }
+
+  claim every rival: Int {
+    if plan_of<L>().are_rivals(number_of(collection), rival) {
+      not @threads().is_linked(slot, rival)
+    }
+  } by {
+    prove number_of(L.with_number(rival)) == rival
+  }
+}
+
 // If the two collections are the same, nothing checks the key. It was unique already.
 proof fn Pool.leaving_makes_room(
   self,
@@ -141,6 +165,7 @@ proof fn Pool.leaving_makes_room(
   require was.is_member(id, from), was.can_join(id, to, at, from), @has_left(was, id.slot, from)
   claim @can_link(id.slot, record, to, at)
 
+  unfold was.can_join(id, to, at, from)
   prove @can_search(to)
   prove @has_position(id.slot, record, to, at)
   prove @admits(to, record) by {
@@ -153,11 +178,7 @@ proof fn Pool.leaving_makes_room(
     }
   }
 
-  prove every rival: Int {
-    if plan_of<L>().are_rivals(number_of(to), rival) { not @threads().is_linked(id.slot, rival) }
-  } by {
-    prove number_of(L.with_number(rival)) == rival
-  }
+  @rivals_have_names(id.slot, to)
 }
 
 spec fn Pool.keeps_other_slots(self, was: Pool<L>, slot: Slot) -> Bool {
@@ -237,13 +258,8 @@ proof fn Pool.can_link_the_next(
 
   prove was.admits(collections[i], record)
   prove @admits(collections[i], record)
-  prove every rival: Int {
-    if plan_of<L>().are_rivals(number_of(collections[i]), rival) {
-      not @threads().is_linked(slot, rival)
-    }
-  } by {
-    prove number_of(L.with_number(rival)) == rival
-  }
+
+  @rivals_have_names(slot, collections[i])
 }
 
 proof fn Pool.linked_the_next(

@@ -49,13 +49,7 @@ proof fn Update.can_link_again(self, before: Pool<L>, now: Pool<L>, collection: 
   prove now.can_search(collection)
   prove @was.admits(collection, @record)
   prove now.admits(collection, @record)
-  prove every rival: Int {
-    if plan_of<L>().are_rivals(number_of(collection), rival) {
-      not now.threads().is_linked(@id.slot, rival)
-    }
-  } by {
-    prove number_of(L.with_number(rival)) == rival
-  }
+  now.rivals_have_names(@id.slot, collection)
 }
 
 proof fn Update.relinking_advances(
