@@ -3,7 +3,7 @@
 
 import ./intrusive { Id, Kind, Layout, Pool, Position, Refusal }
 import ./layout { are_exclusive }
-import ./packed
+import ./packed { is_lossless }
 import ./rules
 
 pub data Job { number: u32, owner: u8, deadline: Int }
@@ -116,4 +116,21 @@ pub fn call_each<L: Layout>(
   _ = pool.remove(id)
 }
 
-pub proof fn jobs_read_back() { claim packed.is_lossless<Job>() }
+pub data Unsigned { a: u8, b: u16, c: u32, d: u64 }
+pub data Signed { a: i8, b: i16, c: i32, d: Int }
+pub data Times { at: Moment, wait: Duration, tick: MonotonicTime }
+pub type Shape = dot | circle(u16) | box(u16, u32)
+
+// That a record reads back is the one fact that has to be proved for each type.
+pub proof fn these_records_read_back() {
+  claim is_lossless<Job>()
+  claim is_lossless<Unsigned>()
+  claim is_lossless<Signed>()
+  claim is_lossless<i128>()
+  claim is_lossless<(F32, F64)>()
+  claim is_lossless<(Bool, Char)>()
+  claim is_lossless<Times>()
+  claim is_lossless<Shape>()
+  claim is_lossless<Id<Jobs>?>()
+  claim is_lossless<[u16; 3]>()
+}
