@@ -11,6 +11,9 @@ const room = 14
 const key_count = 12
 const cursor_count = 4
 
+// The number of the model's cursor that follows a walk.
+const walker = cursor_count
+
 // Makes a random record, which may hold the id, and may keep some fields of the other record.
 type Draw<L: Layout> = fn(edit Rng, Id<L>, L.Record?) -> L.Record
 
@@ -46,7 +49,7 @@ fn run_trial<L: Sample + Layout of Equal>(
   }
 
   for _ in 0..calls {
-    match trial.rng.below(16) {
+    match trial.rng.below(17) {
       0..=2 => trial.add()
       3 => trial.remove()
       4..=5 => trial.join(leaving: none)
@@ -54,11 +57,17 @@ fn run_trial<L: Sample + Layout of Equal>(
       8 => trial.leave()
       9..=11 => trial.set()
       12 => trial.reopen_cursor()
+      13 => trial.walk()
       else => trial.step_cursor()
     }
 
     trial.compare()
     expect trial.pool.size() == unused + trial.model.records.size
+    if unused == 0 {
+      ids = trial.pool.ids().list()
+      expect ids.size == trial.model.records.size
+        and Set.of(ids) == Set.of(trial.model.records.keys())
+    }
   }
 }
 
@@ -212,6 +221,23 @@ fn Trial.step_cursor(edit self) {
   cursor = @cursors.get(number) else return
   found = if is_forward { @pool.step_forward(cursor) } else { @pool.step_backward(cursor) }
   expect found == @model.step(number, is_forward)
+}
+
+// A visit sometimes removes its own record, or another.
+fn Trial.walk(edit self) {
+  row = all_rows<L>()[@rng.below(all_rows<L>().size)]
+  other = @any_id()
+  edit model = @model
+  edit rng = @rng
+  model.open(walker, row, none)
+  @pool.walk(row.0, row.1, (edit pool, id) => {
+    expect model.step(walker, true) == id
+    if [id, other].get(rng.below(8)) is some(victim) {
+      expect pool.remove(victim) == model.remove(victim)
+    }
+  })
+
+  expect model.step(walker, true) is none
 }
 
 fn Trial.compare(edit self) {

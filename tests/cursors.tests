@@ -68,3 +68,21 @@ test "no cursor is left behind by closing them in any order, or by a walk that f
   pool.close_cursor(second)
   expect pool == before
 }
+
+test "a walk that ends leaves no cursor behind" {
+  var (pool, _) = five_jobs()
+  before = pool
+  pool.walk(:ready, (edit _, _) => {})
+  expect pool == before
+}
+
+test "any number of cursors survive the removal of one record" {
+  var (pool, ids) = five_jobs()
+  cursors =
+    List.filled_by(300, _ => pool.open_cursor_at(ids[2], :ready) else panic("it's a member"))
+  _ = pool.remove(ids[2])
+  _ = pool.add(Job { number: 5 }, [:blocked])
+  for cursor in cursors {
+    expect pool.current(cursor) is none and pool.step_forward(cursor) == ids[3]
+  }
+}

@@ -44,3 +44,17 @@ test "the capacity chooses the width of the links" {
   // A generation, six states, 3 + 2 + 3 + 3 links, and the Job.
   expect pool.slot_size() == 4 + 2 + 11 * width + 33
 }
+
+// Other tests rely on `==` to show that a call changed nothing.
+test "pools are unequal if they differ in a record, a list's order or a cursor" {
+  var pool = Pool<Jobs>.new(4)
+  ids = List.filled_by(4, number => pool.add(Job { number }, [:ready]))
+  before = pool
+  match each(0..3) {
+    0 => pool.set(ids[1], Job { number: 9 })
+    1 => pool.move(ids[1], :ready, :ready, :after(ids[2]))
+    else => _ = pool.open_cursor(:ready)
+  }
+
+  expect pool != before
+}
