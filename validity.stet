@@ -4,40 +4,40 @@
 part of intrusive
 
 // A new pool is valid, and each call keeps it so. rules.stet says what follows from that.
-pub spec fn Pool.is_valid(self) -> Bool {
+internal spec fn Pool.is_valid(self) -> Bool {
   packed.is_lossless<L.Record>()
     and @is_threaded()
     and every collection: L { @is_up_to_date(collection) }
 }
 
 // What `has`, `get` and `is_in` return.
-pub spec fn Pool.holds(self, id: Id<L>) -> Bool {
+internal spec fn Pool.holds(self, id: Id<L>) -> Bool {
   @slots.holds(id.slot) and @slots.generations.at(id.slot) == id.generation
 }
 
-pub spec fn Pool.record_of(self, id: Id<L>) -> L.Record? {
+internal spec fn Pool.record_of(self, id: Id<L>) -> L.Record? {
   if @holds(id) { @slots.record_at<L.Record>(id.slot) } else { none }
 }
 
-pub spec fn Pool.is_member(self, id: Id<L>, collection: L) -> Bool {
+internal spec fn Pool.is_member(self, id: Id<L>, collection: L) -> Bool {
   @holds(id) and @has_linked(id.slot, collection)
 }
 
-pub spec fn Pool.key_in(self, id: Id<L>, tree: L) -> L.Key? {
+internal spec fn Pool.key_in(self, id: Id<L>, tree: L) -> L.Key? {
   if @is_member(id, tree) { @stored_key(id.slot, tree) } else { none }
 }
 
-pub spec fn Pool.has_key(self, tree: L, key: L.Key) -> Bool {
+internal spec fn Pool.has_key(self, tree: L, key: L.Key) -> Bool {
   any slot: Slot { @has_linked(slot, tree) and @stored_key(slot, tree) == key }
 }
 
 // The number of records that come before a member, in its list or tree.
-pub spec fn Pool.rank_of(self, id: Id<L>, collection: L) -> Int {
+internal spec fn Pool.rank_of(self, id: Id<L>, collection: L) -> Int {
   @order_around(id.slot, collection).rank(id.slot)
 }
 
 // Whether a collection has a place for a record with these values.
-pub spec fn Pool.admits(self, collection: L, record: L.Record) -> Bool {
+internal spec fn Pool.admits(self, collection: L, record: L.Record) -> Bool {
   match kind_of(collection) {
     :list | :tree => true
     :lists(count) => group_of(collection, record) is some(group) and 0 <= group < count
@@ -46,7 +46,13 @@ pub spec fn Pool.admits(self, collection: L, record: L.Record) -> Bool {
 }
 
 // Whether a record may join a collection, once it has left `leaving`.
-pub spec fn Pool.can_join(self, id: Id<L>, collection: L, at: Position<L>, leaving: L?) -> Bool {
+internal spec fn Pool.can_join(
+  self,
+  id: Id<L>,
+  collection: L,
+  at: Position<L>,
+  leaving: L?,
+) -> Bool {
   opaque
 
   record = @record_of(id) else return false
@@ -57,7 +63,7 @@ pub spec fn Pool.can_join(self, id: Id<L>, collection: L, at: Position<L>, leavi
       }))
 }
 
-pub spec fn Pool.can_add(self, record: L.Record, collections: [L]) -> Bool {
+internal spec fn Pool.can_add(self, record: L.Record, collections: [L]) -> Bool {
   (every collection in collections { @admits(collection, record) })
     and every i, collection in collections {
       every j in 0..i {
@@ -66,7 +72,7 @@ pub spec fn Pool.can_add(self, record: L.Record, collections: [L]) -> Bool {
     }
 }
 
-pub spec fn Pool.can_set(self, id: Id<L>, record: L.Record) -> Bool {
+internal spec fn Pool.can_set(self, id: Id<L>, record: L.Record) -> Bool {
   current = @record_of(id) else return false
   every collection: L {
     if @is_member(id, collection) and moves_in(collection, current, record) {
@@ -81,7 +87,7 @@ spec fn moves_in<L: Layout>(collection: L, before: L.Record, after: L.Record) ->
 }
 
 // The pool is valid, and every other record has the values and the collections that it had.
-pub spec fn Pool.differs_only_at(self, id: Id<L>, was: Pool<L>) -> Bool {
+internal spec fn Pool.differs_only_at(self, id: Id<L>, was: Pool<L>) -> Bool {
   @is_valid()
     and (every other: Id<L> {
       other == id or identical(@record_of(other), was.record_of(other))
@@ -199,7 +205,7 @@ proof fn Pool.tree_has_its_members(self, tree: L) {
   }
 }
 
-pub proof fn Pool.a_member_is_in_its_group(self, id: Id<L>, record: L.Record, collection: L) {
+internal proof fn Pool.a_member_is_in_its_group(self, id: Id<L>, record: L.Record, collection: L) {
   spec order = @order_around(id.slot, collection)
 
   require @is_valid(), @is_member(id, collection), identical(@record_of(id), some(record))
@@ -213,7 +219,7 @@ pub proof fn Pool.a_member_is_in_its_group(self, id: Id<L>, record: L.Record, co
   }
 }
 
-pub proof fn Pool.ranks_follow_keys(self, tree: L, one: Id<L>, other: Id<L>) {
+internal proof fn Pool.ranks_follow_keys(self, tree: L, one: Id<L>, other: Id<L>) {
   require @is_valid(),
     kind_of(tree) is :tree | :unique_tree,
     @is_member(one, tree),
