@@ -95,11 +95,7 @@ pub fn Pool.new(capacity: u32) -> Pool<L> {
     chains: List.filled(plan<L>.chain_count, Chain.empty()),
   }
 
-  proof {
-    unfold plan_of<L>()
-    threads.empty_chains_are_right(pool.threads())
-  }
-
+  proof threads.empty_chains_are_right(pool.threads())
   pool
 }
 
@@ -160,8 +156,6 @@ inline fn Pool.check_add(self, record: L.Record, collections: [L]) fails Refusal
   claim if @is_valid() { succeeds == @can_add(record, collections) }
 
   for i, collection in collections {
-    invariant if @is_valid() { @can_add(record, collections[..i]) }
-
     for j, earlier in collections[..i] {
       invariant if @is_valid() {
         every k in 0..j {
@@ -189,6 +183,7 @@ inline fn Pool.link_all(edit self, slot: Slot, record: L.Record, collections: [L
   claim if is_sound { @has_joined_all(was, slot, collections) }
 
   for i, collection in collections {
+    // The record is stored already, so the pool is valid again after each link.
     invariant if is_sound { @has_joined_all(was, slot, collections[..i]) }
 
     spec before = self
@@ -211,7 +206,6 @@ pub fn Pool.remove(edit self, id: Id<L>) -> L.Record? {
     invariant if was.is_valid() { @has_left_the_first(was, id.slot, number) }
 
     collection = L.with_number(number)
-    prove number_of(collection) == number
     prove if was.is_valid() and @has_linked(id.slot, collection) {
       @is_filed_by(id.slot, collection, record)
     }

@@ -145,9 +145,6 @@ inline fn Pool.link(edit self, slot: Slot, record: L.Record, collection: L, at: 
   }
 
   prove if is_sound { can_insert(@slots, @threads().order(chain), slot, gap) }
-  prove if is_sound and key_of(collection, record) is some(key) {
-    @is_split_at(gap, collection, key, or_equal: true)
-  }
 
   if is_tree {
     trees.insert(edit @slots, edit @chains[chain], fields, slot, gap)
@@ -204,22 +201,12 @@ inline fn Pool.fields_of(self, collection: L) -> Fields {
   claim result.collection == number_of(collection)
   claim if @is_threaded() { @threads().has_fields(result) }
 
-  proof {
-    unfold plan_of<L>()
-    unfold plan_of<L>().is_sound()
-  }
-
   @slots.fields(collection.number(), plan<L>.placements[collection.number()].links.start)
 }
 
 // Which of the pool's chains a record with these values belongs in.
 inline fn chain_for<L: Layout>(collection: L, record: L.Record) -> Int {
   claim result == home_for(collection, group_of(collection, record))
-
-  proof {
-    unfold plan_of<L>()
-    unfold group_of(collection, record)
-  }
 
   first = plan<L>.placements[collection.number()].first_chain
   if collection.kind() is :lists(_) { first + collection.group(record) } else { first }

@@ -1,7 +1,7 @@
 // Doubly linked lists.
 
 import ./chains {
-  Chain, Gap, Side, are_marked, backward, beside, can_insert, forward, keeps_members, only_relinked,
+  Chain, Gap, Side, are_marked, backward, beside, can_insert, forward, only_relinked,
 }
 import ./slots { Fields, Slot, Slots, nil }
 
@@ -23,12 +23,6 @@ pub spec fn is_list(slots: Slots, list: Chain, fields: Fields) -> Bool {
             == beside(list.order(), slot, forward)
       }
     }
-}
-
-pub proof fn stays_a_list(before: Slots, after: Slots, list: Chain, fields: Fields) {
-  require is_list(before, list, fields),
-    keeps_members(before, after, fields, link_count, list.order())
-  claim is_list(after, list, fields)
 }
 
 pub inline fn neighbor(slots: Slots, fields: Fields, slot: Slot, side: Side) -> Slot {

@@ -91,8 +91,6 @@ pub fn move_into_another(
       and held != from
       and to != from {
     fails
-  } by {
-    cases to, held
   }
 
   pool.move(id, from, to, at)

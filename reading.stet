@@ -133,22 +133,12 @@ inline fn Pool.find_gap(self, tree: L, is_before: fn(L.Key) -> Bool) -> Gap {
   chain = @chains[chain_named(tree, none)]
   fields = @fields_of(tree)
   proof if @can_search(tree) {
-    @tree_has_its_members(tree)
-    threads.chain_is_right(@threads(), fields, home_for(tree, none))
     prove trees.is_tree(@slots, chain, fields) and identical(chain.order(), order)
   }
 
-  fields.specialize(fixed => {
-    prove identical(fixed, fields)
-    gap = trees.find_gap(@slots, chain, fixed, slot => is_before(@key_at(slot, tree)))
-    prove if @can_search(tree) { gap.is_at(order, gap.rank_in(order)) }
-    prove if @can_search(tree) {
-      (gap.previous == nil or @has_linked(gap.previous, tree))
-        and (gap.next == nil or @has_linked(gap.next, tree))
-    }
-
-    gap
-  })
+  fields.specialize(
+    fixed => trees.find_gap(@slots, chain, fixed, slot => is_before(@key_at(slot, tree)))
+  )
 }
 
 inline fn Pool.key_at(self, slot: Slot, tree: L) -> L.Key {

@@ -13,11 +13,6 @@ pub proof fn a_record_is_in_at_most_one_of_an_exclusive_set<L: Layout>(
   require pool.is_valid(), pool.is_in(id, one), pool.is_in(id, other)
   require any set in L.exclusive { set.has(one) and set.has(other) }
   claim one == other
-
-  prove pool.is_member(id, one) and pool.is_member(id, other)
-  prove not plan_of<L>().are_rivals(number_of(one), number_of(other))
-
-  unfold are_exclusive(one, other)
 }
 
 pub proof fn a_records_collections_share_no_link<L: Layout>(
@@ -32,10 +27,6 @@ pub proof fn a_records_collections_share_no_link<L: Layout>(
   require pool.is_valid(), one != other, pool.is_in(id, one), pool.is_in(id, other)
 
   claim ours + links_in(one) <= theirs or theirs + links_in(other) <= ours
-
-  prove plan_of<L>().keeps_apart(number_of(one), number_of(other)) by {
-    unfold plan_of<L>().is_sound()
-  }
 }
 
 spec fn links_in<L: Layout>(collection: L) -> Int {
@@ -78,9 +69,7 @@ pub proof fn each_member_has_a_rank<L: Layout>(
   claim (pool.last(collection, group) == id) == (rank == count - 1)
   claim (next is none) == (rank == count - 1)
 
-  prove pool.is_member(id, collection) and identical(pool.record_of(id), some(record))
   pool.a_member_is_in_its_group(id, record, collection)
-  prove 0 <= rank < count
 }
 
 pub proof fn next_goes_up_one_rank<L: Layout>(
@@ -111,10 +100,7 @@ pub proof fn previous_undoes_next<L: Layout>(
     pool.previous(later, collection) == previous
   claim previous == id
 
-  prove pool.is_member(id, collection)
-
   if pool.record_of(id) is some(record) { pool.a_member_is_in_its_group(id, record, collection) }
-  prove pool.is_member(later, collection)
 }
 
 pub proof fn a_tree_is_sorted<L: Layout>(pool: Pool<L>, tree: L, id: Id<L>, later: Id<L>) {

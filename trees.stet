@@ -59,7 +59,6 @@ pub inline fn find_gap(
   var previous = nil, next = nil, slot = tree.root
   while slot != nil {
     invariant previous == nil or is_before(previous)
-    invariant next == nil or not is_before(next)
     invariant if is_tree(slots, tree, fields) {
       view(slots, tree, fields).lies_between(slot, previous, next)
     }
@@ -145,7 +144,6 @@ pub fn insert(edit slots: Slots, edit tree: Chain, fields: Fields, slot: Slot, g
   }
 
   fields.specialize(fixed => {
-    prove identical(fixed, fields)
     (parent, side) = attach_leaf(edit slots, edit tree, fixed, slot, gap)
     balance_after_growth(edit slots, edit tree, fixed, parent, side)
   })
@@ -170,14 +168,12 @@ inline fn attach_leaf(
   if gap.next == nil { tree.ends[forward] = slot }
   tree.count_in(slot, gap)
   tree.subtrees = proof_only(was.subtrees_with_leaf(slot, gap))
-  prove if is_sound { tree.has_its_ends() }
 
   // Of two adjacent records, exactly one has no child on the side that faces the other.
   proof if is_sound { one_faces_the_gap(was, gap) }
   is_under_previous = gap.previous != nil and child_of(slots, fields, gap.previous, forward) == nil
   parent = if is_under_previous { gap.previous } else { gap.next }
   side: Side = Int(is_under_previous)
-  prove if is_sound { was.faces(gap, parent, side) and slots.can_use(parent) }
   slots.set_link(slot, fields, backward, nil)
   slots.set_link(slot, fields, forward, nil)
   prove identical(slots.links, childless(old slots.links, fields, slot))
@@ -237,10 +233,7 @@ pub fn remove(edit slots: Slots, edit tree: Chain, fields: Fields, slot: Slot) {
       and slots.states.at((slot, fields.collection)) == 0
   }
 
-  fields.specialize(fixed => {
-    prove identical(fixed, fields)
-    remove_node(edit slots, edit tree, fixed, slot)
-  })
+  fields.specialize(fixed => remove_node(edit slots, edit tree, fixed, slot))
 }
 
 inline fn remove_node(edit slots: Slots, edit tree: Chain, fields: Fields, slot: Slot) {
@@ -303,7 +296,6 @@ inline fn balance_after_shrinking(
       }
 
       shrunk = rebalance(edit slots, edit tree, fields, parent, opposite(side))
-      proof unfold view(slots, tree, fields).is_balanced(shrunk)
       if slots.state(shrunk, fields.collection) != balanced { return }
     }
 
@@ -323,7 +315,6 @@ inline fn detach(edit slots: Slots, edit tree: Chain, fields: Fields, slot: Slot
       and only_relinked(old slots, slots, fields, link_count, was.order())
   }
 
-  prove if is_sound { is_tree(slots, tree, fields) }
   if tree.ends[backward] == slot { tree.ends[backward] = neighbor(slots, fields, slot, forward) }
   if tree.ends[forward] == slot { tree.ends[forward] = neighbor(slots, fields, slot, backward) }
   tree.count_out(slot)
@@ -486,12 +477,7 @@ inline fn rotate(edit slots: Slots, edit tree: Chain, fields: Fields, top: Slot,
   proof if is_sound { rotated_records_differ(was, top, side) }
   child = child_of(slots, fields, top, side)
   parent = parent_of(slots, fields, top)
-  prove if is_sound { child == was.child(top, side) and parent == was.parent(top) }
   attach(edit slots, edit tree, fields, parent, side_under(slots, fields, parent, top), child)
-  prove if is_sound {
-    slots.can_use(child)
-      and child_in(slots.links, fields, child, opposite(side)) == was.inner(top, side)
-  }
 
   adopt(edit slots, fields, top, side, child_of(slots, fields, child, opposite(side)))
   adopt(edit slots, fields, child, opposite(side), top)

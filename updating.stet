@@ -26,7 +26,6 @@ pub fn Pool.set(edit self, id: Id<L>, record: L.Record) fails Refusal {
     }
 
     collection = L.with_number(number)
-    prove number_of(collection) == number
     if @is_displaced(id.slot, collection, current, record) { @check_admits(collection, record) }
   }
 
@@ -49,7 +48,6 @@ inline fn Pool.reposition(edit self, id: Id<L>, current: L.Record, record: L.Rec
 
     collection = L.with_number(number)
     spec before = self
-    prove number_of(collection) == number
     proof if update.is_allowed() { update.can_go_on(self, collection) }
     if @is_displaced(id.slot, collection, current, record) {
       @unlink(id.slot, current, collection)

@@ -199,10 +199,6 @@ proof fn Pool.tree_has_its_members(self, tree: L) {
         and identical(@filed_key(slot, tree), @stored_key(slot, tree))
     }
   }
-
-  prove every chain: Int {
-    plan_of<L>().owns(number_of(tree), chain) == (chain == home_for(tree, none))
-  }
 }
 
 internal proof fn Pool.a_member_is_in_its_group(self, id: Id<L>, record: L.Record, collection: L) {
@@ -234,10 +230,6 @@ internal proof fn Pool.ranks_follow_keys(self, tree: L, one: Id<L>, other: Id<L>
 
   @tree_has_its_members(tree)
   unfold @keys_in(tree).rise()
-  if @record_of(one) is some(low) and @record_of(other) is some(high) {
-    unfold key_of(tree, low)
-    unfold key_of(tree, high)
-  }
 }
 
 // Whether this is the id of the record in that slot, or else none for nil.

@@ -19,7 +19,6 @@ pub proof fn stays_a_tree(before: Slots, after: Slots, tree: Chain, fields: Fiel
   claim is_tree(after, tree, fields)
 
   (was, now) = (view(before, tree, fields), view(after, tree, fields))
-  prove was.is_right_except(nil)
   prove every slot: Slot {
     if was.has(slot) {
       now.parent(slot) == was.parent(slot)
@@ -238,14 +237,6 @@ proof fn states_leave_the_rest(was: View, now: View) {
     if now.state(slot) == was.state(slot) { now.is_balanced(slot) == was.is_balanced(slot) }
   } by {
     unfold was.is_balanced(slot)
-    unfold now.is_balanced(slot)
-  }
-
-  prove every slot: Slot {
-    if now.has(slot) { now.is_node(slot) }
-  } by {
-    unfold was.is_node(slot)
-    unfold now.is_node(slot)
   }
 }
 

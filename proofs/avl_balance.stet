@@ -39,9 +39,7 @@ proof fn tall_side_can_rotate(was: View, top: Slot, tall: Side) {
   claim if was.state(child) == leaning(opposite(tall)) { was.has(was.inner(top, tall)) }
 
   unfold was.is_node(top)
-  unfold was.is_node(child)
   unfold was.is_balanced(child)
-  unfold was.is_balanced(was.child(top, opposite(tall)))
 }
 
 proof fn one_rotation_balances(was: View, rotated: View, now: View, top: Slot, tall: Side) {
@@ -93,7 +91,7 @@ proof fn two_rotations_balance(
   require now.state(top) == leaning_if(was.state(inner) == leaning(tall), short)
   require now.state(child) == leaning_if(was.state(inner) == leaning(short), tall)
 
-  claim is_rebalanced(was, now, top, tall, inner) by { cases tall == forward }
+  claim is_rebalanced(was, now, top, tall, inner)
 
   tall_side_can_rotate(was, top, tall)
   rotated_records_differ(was, top, tall)
@@ -104,24 +102,13 @@ proof fn two_rotations_balance(
     if now.has(slot) and slot != top and slot != child and slot != inner { now.is_balanced(slot) }
   } by {
     prove keeps_heights(was, once, slot) and keeps_heights(once, twice, slot)
-    unfold was.is_balanced(slot)
-    unfold now.is_balanced(slot)
   }
 
-  prove was.height(was.child(top, short)) >= 0 by {
-    unfold was.is_node(top)
-    unfold was.is_balanced(was.child(top, short))
-  }
+  prove was.height(was.child(top, short)) >= 0 by { unfold was.is_node(top) }
 
   unfold was.is_balanced(child)
   unfold was.is_balanced(inner)
-  prove now.is_balanced(top) by {
-    unfold now.is_balanced(top)
-    cases tall == forward
-  }
+  prove now.is_balanced(top)
 
-  prove now.is_balanced(child) by {
-    unfold now.is_balanced(child)
-    cases tall == forward
-  }
+  prove now.is_balanced(child)
 }

@@ -76,25 +76,15 @@ proof fn leaf_keeps_order(was: View, now: View, leaf: Slot, gap: Gap, parent: Sl
   prove are_marked(now.slots, now.fields, now.order())
   prove every slot: Slot {
     if was.has(slot) and slot != parent { now.is_balanced(slot) }
-  } by {
-    unfold was.is_node(slot)
-    unfold was.is_balanced(slot)
-    unfold now.is_balanced(slot)
   }
 
   prove every slot: Slot {
     if was.has(slot) { now.is_node(slot) }
-  } by {
-    unfold was.is_node(slot)
-    unfold now.is_node(slot)
-    cases side == forward, slot == parent
   }
 
-  unfold was.is_node(parent)
-  prove now.is_node(leaf) by { unfold now.is_node(leaf) }
-  prove now.is_balanced(leaf) by { unfold now.is_balanced(leaf) }
+  prove now.is_node(leaf)
+  prove now.is_balanced(leaf)
   prove now.is_right_except(parent)
-  unfold was.is_balanced(parent)
 }
 
 proof fn one_faces_the_gap(was: View, gap: Gap) {
@@ -106,7 +96,6 @@ proof fn one_faces_the_gap(was: View, gap: Gap) {
   }
 
   unfold was.is_node(gap.previous)
-  unfold was.is_node(was.right(gap.previous))
   if gap.previous == nil {
     if was.tree.root != nil { first_has_no_left_child(was, was.tree.root) }
   } else if was.right(gap.previous) == nil {
@@ -121,8 +110,6 @@ proof fn first_has_no_left_child(was: View, top: Slot) {
   decreases was.rank(top)
   claim was.left(was.order().at(was.start(top))) == nil
 
-  unfold was.is_node(top)
-  unfold was.is_node(was.left(top))
   if was.left(top) != nil { first_has_no_left_child(was, was.left(top)) }
 }
 
@@ -137,6 +124,5 @@ proof fn next_has_a_left_child(was: View, top: Slot) {
 
   parent = was.parent(top)
   unfold was.is_node(top)
-  unfold was.is_node(parent)
   if parent != nil and was.right(parent) == top { next_has_a_left_child(was, parent) }
 }

@@ -91,9 +91,6 @@ proof fn heirs_relatives_differ(was: View, slot: Slot, heir: Slot) {
   claim parent != slot and left != right
 
   unfold was.is_node(slot)
-  unfold was.is_node(heir)
-  unfold was.is_node(heir_parent)
-  unfold was.is_node(parent)
 }
 
 spec fn View.links_after_succession(self, slot: Slot, heir: Slot) -> Links {
@@ -143,28 +140,10 @@ proof fn child_after_succession(
   unfold was.is_node(other)
 }
 
-proof fn parent_after_succession(was: View, now: View, slot: Slot, heir: Slot, other: Slot) {
-  spec parent = was.parent(if other == was.right(heir) { heir } else { other })
-
-  require is_succession(was, now, slot, heir), was.has(other), other != slot, other != heir
-
-  claim now.parent(other) == if parent == slot { heir } else { parent } by {
-    cases heir == was.right(slot)
-  }
-
-  heirs_relatives_differ(was, slot, heir)
-  unfold was.is_node(slot)
-  unfold was.is_node(heir)
-  unfold was.is_node(other)
-}
-
 proof fn succession_leaves_the_rest(was: View, now: View, slot: Slot, heir: Slot, other: Slot) {
   require is_succession(was, now, slot, heir), was.has(other), other != slot, other != heir
-  claim now.is_node(other) by { unfold now.is_node(other) }
-  claim other == was.parent(heir) or now.is_balanced(other) by {
-    unfold was.is_balanced(other)
-    unfold now.is_balanced(other)
-  }
+  claim now.is_node(other)
+  claim other == was.parent(heir) or now.is_balanced(other) by { unfold now.is_balanced(other) }
 
   prove was.rank(other) != was.rank(slot) and was.rank(other) != was.rank(heir)
 
@@ -178,18 +157,10 @@ proof fn succession_leaves_the_rest(was: View, now: View, slot: Slot, heir: Slot
     if was.has(member) and member != slot and member != heir {
       now.parent(member) == if parent == slot { heir } else { parent }
     }
-  } by {
-    parent_after_succession(was, now, slot, heir, member)
   }
 
   prove now.parent(heir) == was.parent(slot)
-  prove now.is_subtree(now.left(other), other, now.start(other), now.rank(other)) by {
-    cases was.left(other) == slot, was.left(other) == heir
-  }
-
-  prove now.is_subtree(now.right(other), other, now.rank(other) + 1, now.limit(other)) by {
-    cases was.right(other) == slot
-  }
+  prove now.is_subtree(now.left(other), other, now.start(other), now.rank(other))
 
   parent = now.parent(other)
   prove if parent != nil {
@@ -205,18 +176,13 @@ proof fn succession_keeps_order(was: View, now: View, slot: Slot, heir: Slot) {
 
   require is_succession(was, now, slot, heir)
 
-  claim now.is_behind(lowest, if heir == was.right(slot) { forward } else { backward }, -1) by {
-    cases heir == was.right(slot)
-  }
+  claim now.is_behind(lowest, if heir == was.right(slot) { forward } else { backward }, -1)
 
   claim only_relinked(was.slots, now.slots, was.fields, link_count, was.order())
 
   heirs_relatives_differ(was, slot, heir)
   unfold was.is_node(slot)
   unfold was.is_node(heir)
-  prove only_relinked(was.slots, now.slots, was.fields, link_count, was.order()) by {
-    cases heir == was.right(slot)
-  }
 
   prove are_marked(now.slots, now.fields, now.order())
   prove now.is_subtree(now.tree.root, nil, 0, now.order().size())
@@ -227,15 +193,9 @@ proof fn succession_keeps_order(was: View, now: View, slot: Slot, heir: Slot) {
     now.height(other) == was.height(if other == heir { slot } else { other })
   }
 
-  prove now.is_node(heir) by {
-    unfold now.is_node(heir)
-    cases heir == was.right(slot)
-  }
+  prove now.is_node(heir)
 
-  prove heir == lowest or now.is_balanced(heir) by {
-    unfold was.is_balanced(slot)
-    unfold now.is_balanced(heir)
-  }
+  prove heir == lowest or now.is_balanced(heir)
 
   prove every other: Slot {
     if now.has(other) and other != heir {
@@ -249,6 +209,5 @@ proof fn succession_keeps_order(was: View, now: View, slot: Slot, heir: Slot) {
   child_after_succession(was, now, slot, heir, lowest, backward)
   child_after_succession(was, now, slot, heir, lowest, forward)
   unfold was.is_balanced(heir)
-  unfold was.is_node(was.parent(heir))
   unfold was.is_balanced(was.parent(heir))
 }

@@ -80,7 +80,6 @@ proof fn rotated_records_differ(was: View, top: Slot, side: Side) {
 
   unfold was.is_node(top)
   unfold was.is_node(raised)
-  unfold was.is_node(parent)
 }
 
 proof fn rotation_keeps_order(was: View, now: View, top: Slot, side: Side) {
@@ -123,14 +122,9 @@ proof fn rotation_leaves_the_rest(was: View, now: View, top: Slot, side: Side, s
   claim now.is_node(slot) and keeps_heights(was, now, slot)
 
   rotated_records_differ(was, top, side)
-  unfold was.is_node(top)
-  unfold was.is_node(raised)
   unfold was.is_node(slot)
   prove now.left(slot) == if was.left(slot) == top { raised } else { was.left(slot) }
   prove now.right(slot) == if was.right(slot) == top { raised } else { was.right(slot) }
   prove now.parent(slot) == if slot == was.inner(top, side) { top } else { was.parent(slot) }
-  prove now.is_node(slot) by {
-    unfold now.is_node(slot)
-    cases side == forward
-  }
+  prove now.is_node(slot)
 }

@@ -38,9 +38,6 @@ spec fn Pool.has_left(self, was: Pool<L>, slot: Slot, collection: L) -> Bool {
 proof fn Pool.admitted_has_a_home(self, collection: L, record: L.Record) {
   require @is_threaded(), @admits(collection, record)
   claim plan_of<L>().owns(number_of(collection), home_for(collection, group_of(collection, record)))
-
-  unfold @admits(collection, record)
-  unfold group_of(collection, record)
 }
 
 proof fn Pool.other_trees_stay_sorted(
@@ -56,11 +53,6 @@ proof fn Pool.other_trees_stay_sorted(
   }
 
   claim every tree: L { number_of(tree) == fields.collection or @is_sorted(tree) } by {
-    prove plan_of<L>().keeps_apart(fields.collection, number_of(tree)) by {
-      unfold plan_of<L>().is_sound()
-    }
-
-    prove home_for(tree, none) != chain by { unfold plan_of<L>().owns(fields.collection, chain) }
     @keys_in(tree).a_part_still_rises(was.keys_in(tree))
   }
 }
@@ -94,7 +86,6 @@ proof fn Pool.linking_joins(
   prove @is_sorted(collection) by {
     unfold key_of(collection, record)
     unfold group_of(collection, record)
-    unfold was.admits(collection, record)
     if key_of(collection, record) is some(key) {
       was.tree_has_its_members(collection)
       @keys_in(collection)
@@ -121,7 +112,6 @@ proof fn Pool.unlinking_leaves(self, was: Pool<L>, slot: Slot, collection: L, fi
   @other_trees_stay_sorted(was, fields, chain, before)
   prove @is_sorted(collection) by {
     if kind_of(collection) is :tree | :unique_tree {
-      unfold plan_of<L>().owns(fields.collection, chain)
       @keys_in(collection).a_part_still_rises(was.keys_in(collection))
     }
   }
@@ -131,7 +121,6 @@ proof fn Pool.a_joiner_can_link(self, id: Id<L>, record: L.Record, to: L, at: Po
   require @is_valid(), identical(@record_of(id), some(record)), @can_join(id, to, at, none)
   claim @can_link(id.slot, record, to, at)
 
-  unfold @can_join(id, to, at, none)
   @rivals_have_names(id.slot, to)
 }
 
@@ -146,8 +135,6 @@ proof fn Pool.rivals_have_names(self, slot: Slot, collection: L) {
     if plan_of<L>().are_rivals(number_of(collection), rival) {
       not @threads().is_linked(slot, rival)
     }
-  } by {
-    prove number_of(L.with_number(rival)) == rival
   }
 }
 
@@ -169,16 +156,11 @@ proof fn Pool.leaving_makes_room(
   prove @can_search(to)
   prove @has_position(id.slot, record, to, at)
   prove @admits(to, record) by {
-    unfold group_of(to, record)
-    unfold key_of(to, record)
-    unfold plan_of<L>().owns(number_of(to), was.home(id.slot, to))
     if kind_of(to) == :unique_tree {
       was.tree_has_its_members(to)
       unfold was.keys_in(to).rise()
     }
   }
-
-  @rivals_have_names(id.slot, to)
 }
 
 spec fn Pool.keeps_other_slots(self, was: Pool<L>, slot: Slot) -> Bool {

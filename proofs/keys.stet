@@ -45,8 +45,6 @@ pub proof fn Keys.neighbors_decide_a_split(self, gap: Gap, key: K, or_equal: Boo
   require gap.previous == nil or is_below(@at(gap.previous), key, or_equal)
   require gap.next == nil or not is_below(@at(gap.next), key, or_equal)
   claim @split_at(gap.rank_in(@order), key, or_equal)
-
-  unfold @rise()
 }
 
 pub proof fn Keys.a_split_finds_its_key(self, gap: Gap, key: K) {
@@ -55,9 +53,6 @@ pub proof fn Keys.a_split_finds_its_key(self, gap: Gap, key: K) {
   claim every slot: Slot {
     if @order.has(slot) and @at(slot) == key { gap.next != nil and @at(gap.next) == key }
   }
-
-  unfold @rise()
-  unfold @split_at(gap.rank_in(@order), key, false)
 }
 
 pub proof fn Keys.a_part_still_rises(self, whole: Keys<K>) {
@@ -70,8 +65,6 @@ pub proof fn Keys.a_part_still_rises(self, whole: Keys<K>) {
   }
 
   claim @rise()
-
-  unfold whole.rise()
 }
 
 pub proof fn Keys.a_key_fits_at_its_split(self, was: Keys<K>, slot: Slot, rank: Int, key: K) {
@@ -89,7 +82,4 @@ pub proof fn Keys.a_key_fits_at_its_split(self, was: Keys<K>, slot: Slot, rank: 
   }
 
   claim @rise()
-
-  unfold was.rise()
-  unfold was.split_at(rank, key, true)
 }

@@ -89,8 +89,6 @@ pub proof fn chain_is_right(threads: Threads, fields: Fields, chain: Int) {
     threads.has_fields(fields),
     threads.plan.owns(fields.collection, chain)
   claim threads.is_chain(fields, chain)
-
-  unfold threads.links_are_right()
 }
 
 pub proof fn empty_chains_are_right(threads: Threads) {
@@ -158,26 +156,21 @@ proof fn other_chains_are_safe(
     if touched.has(slot) { was.order(chain).has(slot) or was.can_link(slot, collection) }
   }
 
-  claim now.links_are_right() by { unfold now.links_are_right() }
+  claim now.links_are_right()
 
   prove every others: Fields, other: Int {
     if now.has_fields(others) and now.plan.owns(others.collection, other) {
       now.is_chain(others, other)
     }
   } by {
-    prove others.collection == collection
-        or was.plan.keeps_apart(collection, others.collection) by {
-      unfold was.plan.is_sound()
-    }
+    prove others.collection == collection or was.plan.keeps_apart(collection, others.collection)
 
     if other == chain {
-      prove others.collection == collection by {
-        unfold was.plan.owns(collection, chain)
-        unfold was.plan.owns(others.collection, chain)
-      }
+      prove others.collection == collection by { unfold was.plan.owns(collection, chain) }
 
       prove identical(others, fields)
     } else {
+      // This is the step that needs rivals to be kept apart.
       prove every slot: Slot {
         if was.order(other).has(slot) and touched.has(slot) {
           others.collection != collection and not was.plan.are_rivals(collection, others.collection)
@@ -205,8 +198,6 @@ proof fn chain_is_kept(was: Threads, now: Threads, fields: Fields, chain: Int) {
   chain_is_right(was, fields, chain)
   if was.plan.is_tree(fields.collection) {
     trees.stays_a_tree(was.slots, now.slots, was.chains[chain], fields)
-  } else {
-    lists.stays_a_list(was.slots, now.slots, was.chains[chain], fields)
   }
 }
 
@@ -234,7 +225,6 @@ pub proof fn linking_keeps_threads(
 
   claim now.are_right() and now.differs_by(was, slot, fields.collection, true)
 
-  prove slot != nil and not was.order(chain).has(slot)
   prove every other: Slot {
     now.order(chain).has(other) == (other == slot or was.order(chain).has(other))
   }
@@ -243,7 +233,7 @@ pub proof fn linking_keeps_threads(
   members_are_marked(now, fields, chain)
   prove now.differs_by(was, slot, fields.collection, true)
   prove now.states_are_right()
-  prove now.rivals_are_apart() by { unfold was.plan.is_sound() }
+  prove now.rivals_are_apart()
 }
 
 pub proof fn unlinking_keeps_threads(
@@ -284,7 +274,7 @@ pub proof fn storing_keeps_threads(was: Threads, now: Threads) {
     }
   }
 
-  claim now.are_right() by { unfold now.links_are_right() }
+  claim now.are_right()
 
   prove every fields: Fields, chain: Int {
     if now.has_fields(fields) and now.plan.owns(fields.collection, chain) {

@@ -35,9 +35,6 @@ proof fn Update.can_go_on(self, now: Pool<L>, collection: L) {
   claim now.has_linked(@id.slot, collection) == @was.has_linked(@id.slot, collection)
   claim if now.has_linked(@id.slot, collection) { now.is_filed_by(@id.slot, collection, @current) }
   claim @displaces(collection) or @has_reached(now, number_of(collection) + 1)
-
-  unfold @has_filed(now, number_of(collection))
-  unfold @has_filed(now, number_of(collection) + 1)
 }
 
 proof fn Update.can_link_again(self, before: Pool<L>, now: Pool<L>, collection: L) {
@@ -49,7 +46,6 @@ proof fn Update.can_link_again(self, before: Pool<L>, now: Pool<L>, collection: 
   prove now.can_search(collection)
   prove @was.admits(collection, @record)
   prove now.admits(collection, @record)
-  now.rivals_have_names(@id.slot, collection)
 }
 
 proof fn Update.relinking_advances(
@@ -70,9 +66,6 @@ proof fn Update.relinking_advances(
   }
 
   prove now.has_linked(@id.slot, collection) and now.is_filed_by(@id.slot, collection, @record)
-
-  unfold @has_filed(before, number_of(collection))
-  unfold @has_filed(now, number_of(collection) + 1)
 }
 
 proof fn Update.storing_ends_it(self, moved: Pool<L>, now: Pool<L>) {
