@@ -39,3 +39,13 @@ test "a slot is still usable after its generation wraps" {
   expect not slots.is_filled(slot)
   expect slots.fill(u8(8)) == slot and slots.is_filled(slot)
 }
+
+// slow/old_ids.sh gets this far by real calls.
+test "a slot that has been reused 2^31 times doesn't have its first generation again" {
+  var slots = Slots.new(1, 1, 2, 1)
+  slot = slots.fill(u8(7))
+  first = slots.generation(slot)
+  slots.bytes.store_le32(slots.start(slot), 0xffff_ffff)
+  slots.vacate(slot)
+  expect slots.fill(u8(8)) == slot and slots.generation(slot) != first
+}
