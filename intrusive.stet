@@ -31,7 +31,7 @@ pub type Pool<L: Layout> {
 }
   // A walk's visitor can only change the pool through the other methods.
   claim every pub method except [walk] {
-    if (old self).is_valid() { @is_valid() }
+    if (old self).is_valid() { @is_valid() and @revives_no_id(old self) }
   }
 
 // `==` can't compare proof-only fields.
@@ -199,6 +199,7 @@ pub fn Pool.remove(edit self, id: Id<L>) -> L.Record? {
   spec was = old self
   claim if was.is_valid() { identical(result, was.record_of(id)) }
   claim if was.is_valid() { @differs_only_at(id, was) and not @holds(id) }
+  claim if was.is_valid() and was.holds(id) { @has_expired(id) }
   claim if result is none { identical(self, was) } else { @size() == was.size() - 1 }
 
   record = try @get(id)

@@ -33,7 +33,13 @@ spec fn links_in<L: Layout>(collection: L) -> Int {
   if collection.kind() is :list | :lists(_) { 2 } else { 3 }
 }
 
-// `remove` claims that the pool no longer has the id. No collection leads to such an id.
+// `remove` claims that the id has expired, and each later call that it stays so.
+pub proof fn an_expired_id_finds_nothing<L: Layout>(pool: Pool<L>, id: Id<L>) {
+  require pool.is_valid(), pool.has_expired(id)
+  claim not pool.has(id) and pool.get(id) is none
+}
+
+// No collection leads to an id that the pool doesn't have.
 pub proof fn a_removed_record_is_in_no_collection<L: Layout>(
   pool: Pool<L>,
   id: Id<L>,

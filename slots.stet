@@ -189,6 +189,7 @@ pub inline fn Slots.fill<R: Packed>(edit self, record: R) -> Slot {
     @is_valid() and result != nil and not (old self).holds(result) and @holds(result)
   }
 
+  claim if (old self).is_valid() { @generations.at(result) > (old @generations).at(result) }
   claim @size == old @size + 1
   claim if is_lossless<R>() { identical(@record_at<R>(result), some(record)) }
   claim every other: Slot {
@@ -227,6 +228,7 @@ inline fn Slots.take_vacant(edit self) -> Slot {
 // The record has to have left every collection.
 pub inline fn Slots.vacate(edit self, slot: Slot) {
   claim if (old self).is_valid() and (old self).holds(slot) { @is_valid() and not @holds(slot) }
+  claim if (old self).can_use(slot) { @generations.at(slot) > (old @generations).at(slot) }
   claim @size == old @size - 1
   claim every other: Slot, link: Int {
     other == slot or @links.at((other, link)) == (old @links).at((other, link))

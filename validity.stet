@@ -23,6 +23,17 @@ internal spec fn Pool.is_member(self, id: Id<L>, collection: L) -> Bool {
   @holds(id) and @has_linked(id.slot, collection)
 }
 
+// Whether the id's slot has moved on to a later generation.
+internal spec fn Pool.has_expired(self, id: Id<L>) -> Bool {
+  id.generation < @slots.generations.at(id.slot)
+}
+
+internal spec fn Pool.revives_no_id(self, was: Pool<L>) -> Bool {
+  every id: Id<L> {
+    if was.has_expired(id) { @has_expired(id) }
+  }
+}
+
 internal spec fn Pool.key_in(self, id: Id<L>, tree: L) -> L.Key? {
   if @is_member(id, tree) { @stored_key(id.slot, tree) } else { none }
 }
