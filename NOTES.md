@@ -6,7 +6,7 @@
 
 ## Rules that must always hold
 1. A record is never in two collections that share link bytes.
-2. A record that's removed is gone from every collection, and no other record is lost with it.
+2. A record that's removed is gone from every collection, and no other record is lost with it. Its id never finds a record again.
 3. A tree is in order after any update, and a unique tree never has a key twice.
 4. A call that's refused, such as an update that would duplicate a unique key, changes nothing.
 5. A cursor whose record is removed carries on from the same place, and skips nothing.

@@ -13,7 +13,7 @@ import ./proofs/keys { Keys }
 import ./proofs/orders { Order }
 import ./proofs/tables { Table }
 import ./proofs/threads { Threads }
-import ./slots { Fields, Slot, Slots, nil }
+import ./slots { Fields, Generation, Slot, Slots, nil }
 import ./trees
 
 pub trait Layout = layout.Layout
@@ -41,9 +41,9 @@ Pool<L> is Equal {
   }
 }
 
-// Refers to a record. After the record is removed its id finds nothing, until the same slot has
-// been reused 2^31 times. Use an id only with the pool that it came from. A record may hold one.
-pub type Id<L> { slot: Slot, generation: u32 }
+// Refers to a record. After the record is removed its id finds nothing. Use an id only with the
+// pool that it came from. A record may hold one.
+pub type Id<L> { slot: Slot, generation: Generation }
 
 Id is Equal
 pub Id<L> is Packed {}

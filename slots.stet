@@ -1,6 +1,6 @@
 // A pool's memory: one block of equal slots, each of which is laid out as
 //
-//     generation (4 bytes) | states (2 bits for each collection) | links | the record
+//     generation (8 bytes) | states (2 bits for each collection) | links | the record
 //
 // A link is a slot's number, in as few bytes as the capacity allows.
 
@@ -24,7 +24,12 @@ pub type Width = Int where 1 <= it <= 4
 // 0 means that the record isn't in the collection. A tree keeps its balance in the other values.
 pub type State = u8 where it < 4
 
-const states_at = 4
+// Counts the times that a slot has been filled or vacated, so it's odd while there's a record in
+// it. It mustn't wrap, or old ids would find records again. A busy slot gets through 32 bits in a
+// minute, and would take centuries over 64.
+pub type Generation = u64
+
+const states_at = 8
 
 // A vacant slot is in no collection, so its first link is free to chain it to the next one.
 const next_vacant = 0
@@ -88,7 +93,7 @@ pub type Slots {
   pub readonly shape: ProofOnly<Shape>,
   // What was last written to each field of each slot. The claims below say that a read returns
   // that, so no write disturbs another field, and other proofs needn't look at the bytes.
-  pub readonly generations: ProofOnly<Table<Slot, u32>> = proof_only(Table.filled(0)),
+  pub readonly generations: ProofOnly<Table<Slot, Generation>> = proof_only(Table.filled(0)),
   pub readonly states: ProofOnly<Table<(Slot, Int), State>> = proof_only(Table.filled(0)),
   pub readonly links: ProofOnly<Links> = proof_only(Table.filled(nil)),
   pub readonly records: ProofOnly<Table<Slot, List<u8>>>,
@@ -165,19 +170,19 @@ spec fn Slots.has(self, slot: Slot) -> Bool { @matches_tables() and slot <= @cap
 
 pub fn Slots.is_full(self) -> Bool { @size == @capacity }
 
-// Counts the times that the slot has been filled or vacated, so it's odd while there's a record in
-// it. It wraps, since retiring a busy slot would shrink the pool.
-pub inline fn Slots.generation(self, slot: Slot) -> u32 {
+pub inline fn Slots.generation(self, slot: Slot) -> Generation {
   claim if @is_valid() and slot <= @capacity { result == @generations.at(slot) }
 
-  @bytes.load_le32(@start(slot))
+  @bytes.load_le64(@start(slot))
 }
 
 inline fn Slots.advance_generation(edit self, slot: Slot) {
   claim if (old self).has(slot) { @matches_tables() }
+  claim if (old self).has(slot) { @generations.at(slot) == (old @generations).at(slot) + 1 }
 
-  @bytes.store_le32(@start(slot), @generation(slot) +% 1)
-  @generations = proof_only(@generations.with_entry(slot, @generations.at(slot) +% 1))
+  next = @generation(slot) + 1
+  @bytes.store_le64(@start(slot), next)
+  @generations = proof_only(@generations.with_entry(slot, next))
 }
 
 pub fn Slots.is_filled(self, slot: Slot) -> Bool { @generation(slot) % 2 == 1 }

@@ -31,7 +31,7 @@ test "the largest link and state of each width leave the fields beside them alon
   expect slots.generation(slot) == 1 and slots.generation(neighbor) == 1
 }
 
-test "a slot is still usable after its generation wraps" {
+test "a slot is still usable after its generation passes 32 bits" {
   var slots = Slots.new(1, 1, 2, 1)
   slot = slots.fill(u8(7))
   slots.bytes.store_le32(slots.start(slot), 0xffff_ffff)

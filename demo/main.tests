@@ -6,7 +6,7 @@ test "the demo tells its story" {
   expect code == 0
   expect stdout.out.utf8_lossy().lines()
     == """
-      Four jobs arrive, and take 23 bytes each with their links.
+      Four jobs arrive, and take 27 bytes each with their links.
         ready [1, 2, 3, 4], blocked []
         by deadline [2, 4, 3, 1]
         ann owns [1, 3]

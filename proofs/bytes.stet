@@ -48,13 +48,17 @@ spec fn Slots.has_its_shape(self) -> Bool {
 }
 
 spec fn Slots.slot_matches_tables(self, slot: Slot) -> Bool {
-  @generations.at(slot) == number_at(@bytes, @start_of(slot), 4)
+  @generations.at(slot) == @stored_generation(slot)
     and (every c in 0..@shape.collection_count { @states.at((slot, c)) == @stored_state(slot, c) })
     and (every n in 0..@shape.link_count { @links.at((slot, n)) == @stored_link(slot, n) })
     and @records.at(slot) == @stored_record(slot)
 }
 
 spec fn Slots.start_of(self, slot: Slot) -> Int { slot * @stride }
+
+spec fn Slots.stored_generation(self, slot: Slot) -> Int {
+  number_at(@bytes, @start_of(slot), 4) + number_at(@bytes, @start_of(slot) + 4, 4) * 0x1_0000_0000
+}
 
 spec fn Slots.stored_state(self, slot: Slot, collection: Int) -> Int {
   require collection >= 0

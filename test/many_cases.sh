@@ -34,7 +34,7 @@ fn main() {
   var pool = Pool<Queues>.new(300)
 
   // A generation, 300 states, 299 pairs of links, and tags of 1, 4 and 4 bytes.
-  check(pool.slot_size() == 4 + 75 + 299 * 2 * 2 + 1 + (4 + 2) + 4, "the slots' size")
+  check(pool.slot_size() == 8 + 75 + 299 * 2 * 2 + 1 + (4 + 2) + 4, "the slots' size")
 
   wides: List<Wide> = [:c0, :c255, :holding(0xbeef)]
   items = Queues.all.map(queue => Item {

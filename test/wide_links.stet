@@ -25,7 +25,7 @@ fn check(holds: Bool, what: Str) {
 
 fn main() {
   var pool = Pool<Numbers>.new(capacity)
-  check(pool.link_width() == 4 and pool.slot_size() == 4 + 1 + 3 * 4 + 4, "the slots' size")
+  check(pool.link_width() == 4 and pool.slot_size() == 8 + 1 + 3 * 4 + 4, "the slots' size")
   for number in 0..capacity { _ = pool.add(u32(number), [:queue]) }
 
   // The last 2,000 slots are on both sides of 2^24. Reverse their keys as they go into the tree.

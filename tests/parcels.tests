@@ -112,5 +112,5 @@ test "two collections exclude each other just if some set has both" {
 
 test "every exclusive set saves links" {
   // Apart, they'd take 27. There are also a generation, eleven states and the Parcel.
-  expect Pool<Parcels>.new(1).slot_size() == 4 + 3 + 16 + 26
+  expect Pool<Parcels>.new(1).slot_size() == 8 + 3 + 16 + 26
 }

@@ -42,7 +42,7 @@ test "the capacity chooses the width of the links" {
   expect pool.capacity() == u32(capacity) and pool.link_width() == width
 
   // A generation, six states, 3 + 2 + 3 + 3 links, and the Job.
-  expect pool.slot_size() == 4 + 2 + 11 * width + 33
+  expect pool.slot_size() == 8 + 2 + 11 * width + 37
 }
 
 // Other tests rely on `==` to show that a call changed nothing.
