@@ -25,7 +25,7 @@ Jobs<P: Packed> is Layout {
 fn search_time<P: Packed>(payload: P) -> Duration {
   var pool = Pool<Jobs<P>>.new(size), best = 1h
   for number in 0..size { _ = pool.add(Job { number, payload }, [:by_number]) }
-  for _ in 0..50 {
+  for _ in 0..20 {
     start = Clock.monotonic()
     for i in 0..4000 {
       if pool.find(:by_number, i % size) is none { panic("each number is in the tree") }
@@ -44,8 +44,22 @@ fn is_quick<P: Packed>(name: Str, payload: P) -> Bool {
 }
 
 data Many { $(seq -f 'f%g: Int = 0' -s ', ' 120) }
+type Checked = Many where it.f1 >= 0
+type Either = nothing | many(Many)
 
-fn main() -> u8 { u8(not is_quick("many fields", Many {})) }
+// Each way that packed.stet has to make a large type from smaller ones.
+fn main() -> u8 {
+  results = [
+    is_quick("many fields", Many {}),
+    is_quick("a long array", [u8(0); 32_768]),
+    is_quick("an array of records", [Many {}; 4]),
+    is_quick("a tuple", (Many {}, Many {})),
+    is_quick<Checked>("a refined type", Many {}),
+    is_quick("a variant", Either.many(Many {})),
+    is_quick("an optional", some(Many {})),
+  ]
+  u8(results.has(false))
+}
 END
 
 stet build $folder/main.stet -o $folder/main
