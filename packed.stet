@@ -1,8 +1,9 @@
 // Stores a plain value in a fixed number of bytes, with no padding.
 //
 // A pool works out how many link bytes a record needs from its layout and its capacity, so a record
-// and its links can't be one Stet type. They're laid side by side as bytes instead. All of this
-// code is inlined, so reading one field of a record compiles to one load.
+// and its links can't be one Stet type. They're laid side by side as bytes instead. Each `load` is
+// inlined, so reading one field of a record compiles to one load. Those that can be long have to
+// say so.
 
 import type_parts { Array }
 
@@ -174,7 +175,7 @@ Array<T: Packed, n> is Packed {
     for i, item in self { item.store(edit bytes, at + i * T.size) }
   }
 
-  fn load(bytes: [u8], at: Int) -> Self {
+  inline fn load(bytes: [u8], at: Int) -> Self {
     var items = [T.load(bytes, at); n]
     for i in 1..n { items[i] = T.load(bytes, at + i * T.size) }
     items
@@ -204,7 +205,7 @@ every wrapper of Packed is Packed {
     for part in Self { self[part].store(edit bytes, at) }
   }
 
-  fn load(bytes: [u8], at: Int) -> Self {
+  inline fn load(bytes: [u8], at: Int) -> Self {
     Self { for _<F> => F.load(bytes, at) } catch _ { panic(corrupt) }
   }
 }
@@ -227,7 +228,7 @@ every record of Packed is Packed {
     for part<F> in Self { store_next<F>(self[part], edit bytes, edit next) }
   }
 
-  fn load(bytes: [u8], at: Int) -> Self {
+  inline fn load(bytes: [u8], at: Int) -> Self {
     var next = at
     Self { for _<F> => load_next<F>(bytes, edit next) } catch _ { panic(corrupt) }
   }
@@ -264,7 +265,7 @@ every variant of Packed is Packed {
     }
   }
 
-  fn load(bytes: [u8], at: Int) -> Self {
+  inline fn load(bytes: [u8], at: Int) -> Self {
     tag = if tag_size == 1 { Int(bytes[at]) } else { Int(bytes.load_le32(at)) }
     var next = at + tag_size
     match tag {
