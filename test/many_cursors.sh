@@ -1,0 +1,63 @@
+#!/bin/sh
+# Checks that cursors cost no more than README.md says. With 20,000 of them, a call that goes through
+# them all is hundreds of times slower, so a limit of 10 times leaves room for a busy machine.
+set -eu
+
+folder=tmp/many_cursors
+mkdir -p $folder
+trap 'rm -r $folder' EXIT
+
+cat > $folder/main.stet <<'END'
+import intrusive { Kind, Layout, Pool }
+
+const many = 20_000
+
+type Numbers = queue
+
+Numbers is Layout {
+  Record = Int
+  fn kind(self) -> Kind { :list }
+}
+
+// A pool that has had this many cursors at once, and still has the chosen ones.
+fn pool_after(count: Int, is_kept: fn(Int) -> Bool) -> Pool<Numbers> {
+  var pool = Pool<Numbers>.new(9)
+  _ = pool.add(0, [:queue])
+  cursors = List.filled_by(count, _ => pool.open_cursor(:queue))
+  for i, cursor in take cursors {
+    if not is_kept(i) { pool.close_cursor(cursor) }
+  }
+
+  pool
+}
+
+// The best of many short rounds, since other programs may interrupt some.
+fn best_time(take pool: Pool<Numbers>, call: fn(edit Pool<Numbers>)) -> Duration {
+  var best = 1h
+  for _ in 0..20 {
+    start = Clock.monotonic()
+    for _ in 0..4000 { call(edit pool) }
+    best = min(best, Clock.monotonic() - start)
+  }
+
+  best
+}
+
+fn is_quick(name: Str, take pool: Pool<Numbers>, call: fn(edit Pool<Numbers>)) -> Bool {
+  (usual, taken) = (best_time(pool_after(1, _ => true), call), best_time(pool, call))
+  Console.print("{name}: {taken}, against {usual} if there was only ever one cursor")
+  taken <= usual * 10
+}
+
+fn change(edit pool: Pool<Numbers>) {
+  id = pool.add(1, [:queue]) catch _ { panic("the pool has room") }
+  _ = pool.remove(id)
+}
+
+fn main() -> u8 {
+  u8(not is_quick("a change with the last left", pool_after(many, i => i == many - 1), change))
+}
+END
+
+stet build $folder/main.stet -o $folder/main
+$folder/main
