@@ -1,6 +1,6 @@
 #!/bin/sh
-# Checks that cursors cost no more than README.md says. With 20,000 of them, a call that goes through
-# them all is hundreds of times slower, so a limit of 10 times leaves room for a busy machine.
+# Checks that a closed cursor slows nothing. A call that goes through 20,000 of them is hundreds of
+# times slower, so a limit of 10 times leaves room for a busy machine.
 set -eu
 
 folder=tmp/many_cursors
@@ -19,13 +19,13 @@ Numbers is Layout {
   fn kind(self) -> Kind { :list }
 }
 
-// A pool that has had this many cursors at once, and still has the chosen ones.
-fn pool_after(count: Int, is_kept: fn(Int) -> Bool) -> Pool<Numbers> {
+// A pool that has had this many cursors at once, and still has one of them.
+fn pool_after(count: Int, kept: Int) -> Pool<Numbers> {
   var pool = Pool<Numbers>.new(9)
   _ = pool.add(0, [:queue])
   cursors = List.filled_by(count, _ => pool.open_cursor(:queue))
   for i, cursor in take cursors {
-    if not is_kept(i) { pool.close_cursor(cursor) }
+    if i != kept { pool.close_cursor(cursor) }
   }
 
   pool
@@ -44,7 +44,7 @@ fn best_time(take pool: Pool<Numbers>, call: fn(edit Pool<Numbers>)) -> Duration
 }
 
 fn is_quick(name: Str, take pool: Pool<Numbers>, call: fn(edit Pool<Numbers>)) -> Bool {
-  (usual, taken) = (best_time(pool_after(1, _ => true), call), best_time(pool, call))
+  (usual, taken) = (best_time(pool_after(1, 0), call), best_time(pool, call))
   Console.print("{name}: {taken}, against {usual} if there was only ever one cursor")
   taken <= usual * 10
 }
@@ -54,8 +54,18 @@ fn change(edit pool: Pool<Numbers>) {
   _ = pool.remove(id)
 }
 
+// This opens a cursor, steps it and closes it.
+fn walk(edit pool: Pool<Numbers>) { pool.walk(:queue, (edit _, _) => {}) }
+
 fn main() -> u8 {
-  u8(not is_quick("a change with the last left", pool_after(many, i => i == many - 1), change))
+  var results = List<Bool>()
+  for kept in [0, many / 2, many - 1] {
+    pool = pool_after(many, kept)
+    results.push(is_quick("a change with cursor {kept} left", pool, change))
+    results.push(is_quick("a walk with cursor {kept} left", pool, walk))
+  }
+
+  u8(results.has(false))
 }
 END
 
