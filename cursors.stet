@@ -29,6 +29,7 @@ pub fn Pool.open_cursor_at(edit self, id: Id<L>, collection: L) -> Cursor<L>? {
 
 pub fn Pool.close_cursor(edit self, take cursor: Cursor<L>) {
   @marks[cursor.index] = none
+  @open_marks.retain(index => index != cursor.index)
   while @marks.last() is some(none) { _ = @marks.pop() }
 }
 
@@ -66,6 +67,7 @@ fn Pool.open(edit self, mark: Mark<L>) -> Cursor<L> {
   index = @marks.find_where(entry => entry is none) else @marks.size
   @marks.grow_to(index + 1, none)
   @marks[index] = mark
+  @open_marks.push(index)
   Cursor { index }
 }
 
@@ -91,8 +93,8 @@ inline fn Pool.step(edit self, cursor: Cursor<L>, side: Side) -> Id<L>? {
 
 // Called just before a record is unlinked from a chain.
 fn Pool.move_cursors_off(edit self, slot: Slot, collection: L, chain: Int, key: L.Key?) {
-  for index in 0..@marks.size {
-    mark = @marks[index] else continue
+  for index in @open_marks {
+    mark = @marks[index] else panic("its cursor is open")
     if mark.chain != chain { continue }
     kept_key = match mark.place {
       :on(current) if current == slot => key
@@ -118,8 +120,8 @@ fn Pool.move_cursors_past(
   at: Position<L>,
 ) {
   before_it = @neighbor(slot, collection, backward)
-  for edit entry in @marks {
-    edit mark = entry else continue
+  for index in @open_marks {
+    edit mark = @marks[index] else panic("its cursor is open")
     :vacated(previous, kept_key) = mark.place else continue
     if mark.chain != chain or previous != before_it { continue }
     comes_first = if (key, kept_key) is (some(new_key), some(old_key)) {

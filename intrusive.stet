@@ -20,11 +20,13 @@ pub trait Layout = layout.Layout
 pub trait Packed = packed.Packed
 pub type Kind = layout.Kind
 
-// `marks` has the place of each open cursor. It's empty when there are none.
+// `marks` has the place of each open cursor. It's empty when there are none. It may have many gaps,
+// so `open_marks` lists the indexes that are in use.
 pub type Pool<L: Layout> {
   slots: Slots,
   chains: List<Chain>,
   marks: List<Mark<L>?> = [],
+  open_marks: List<Size> = [],
   // The chain that each slot went into when it last joined each collection, and the key it had.
   homes: ProofOnly<Table<(Slot, Int), Int>> = proof_only(Table.filled(0)),
   keys: ProofOnly<Table<(Slot, Int), L.Key?>> = proof_only(Table.filled(none)),
@@ -37,7 +39,10 @@ pub type Pool<L: Layout> {
 // `==` can't compare proof-only fields.
 Pool<L> is Equal {
   fn equals(self, other: Pool<L>) -> Bool {
-    @slots == other.slots and @chains == other.chains and @marks == other.marks
+    @slots == other.slots
+      and @chains == other.chains
+      and @marks == other.marks
+      and @open_marks == other.open_marks
   }
 }
 
