@@ -49,18 +49,7 @@ fn run_trial<L: Sample + Layout of Equal>(
   }
 
   for _ in 0..calls {
-    match trial.rng.below(17) {
-      0..=2 => trial.add()
-      3 => trial.remove()
-      4..=5 => trial.join(leaving: none)
-      6..=7 => trial.join(leaving: trial.any_collection())
-      8 => trial.leave()
-      9..=11 => trial.set()
-      12 => trial.reopen_cursor()
-      13 => trial.walk()
-      else => trial.step_cursor()
-    }
-
+    trial.any_call()
     trial.compare()
     expect trial.pool.size() == unused + trial.model.records.size
     if unused == 0 {
@@ -113,6 +102,27 @@ test "a pool with 2-byte links agrees with the model" (seed: u64) { try_jobs(see
 test "a pool with 3-byte links agrees with the model" { try_jobs(1, 65_530, 3000) }
 test "parcels with 1-byte links agree with the model" (seed: u64) { try_parcels(seed, 0, 300) }
 test "parcels with wider links agree with the model" { try_parcels(1, each(250, 65_530), 3000) }
+
+fn Trial.any_call(edit self) {
+  match @rng.below(18) {
+    0 => @walk()
+    1 => @walk_making_calls()
+    else => @any_call_but_a_walk()
+  }
+}
+
+fn Trial.any_call_but_a_walk(edit self) {
+  match @rng.below(16) {
+    0..=2 => @add()
+    3 => @remove()
+    4..=5 => @join(leaving: none)
+    6..=7 => @join(leaving: @any_collection())
+    8 => @leave()
+    9..=11 => @set(@any_id())
+    12 => @reopen_cursor()
+    else => @step_cursor()
+  }
+}
 
 fn Trial.any_collection(edit self) -> L { L.cases[@rng.below(L.cases.size)] }
 
@@ -190,8 +200,7 @@ fn Trial.leave(edit self) {
   if was_in { @model.leave(id, from) }
 }
 
-fn Trial.set(edit self) {
-  id = @any_id()
+fn Trial.set(edit self, id: Id<L>) {
   record = @any_record(like: @model.records.get(id))
   var reasons: List<Refusal> = [:removed]
   if @model.records.has(id) {
@@ -238,6 +247,25 @@ fn Trial.walk(edit self) {
   })
 
   expect model.step(walker, true) is none
+}
+
+// Each visit makes a random call, and half of them also change their own record.
+fn Trial.walk_making_calls(edit self) {
+  row = all_rows<L>()[@rng.below(all_rows<L>().size)]
+  @model.open(walker, row, none)
+
+  // The trial's calls go to its own pool, so each visit lends that back to it.
+  var walked = replace(edit @pool, Pool.new(0))
+  walked.walk(row.0, row.1, (edit pool, id) => {
+    expect @model.step(walker, true) == id
+    swap(edit pool, edit @pool)
+    if @rng.below(2) == 0 { @set(id) }
+    @any_call_but_a_walk()
+    swap(edit pool, edit @pool)
+  })
+
+  @pool = walked
+  expect @model.step(walker, true) is none
 }
 
 fn Trial.compare(edit self) {
