@@ -1,6 +1,6 @@
 // The calls that README.md and NOTES.md say will panic.
 
-import intrusive { Kind, Layout, Pool, Position, Refusal }
+import intrusive { Cursor, Kind, Layout, Pool, Position, Refusal }
 import runtime
 import sim
 import tasks
@@ -56,6 +56,41 @@ test "a call needs a group that the collection has, and no group if it has none"
   expect panic_of(pool, (edit jobs) => _ = jobs.members(collection, group)) == message
   expect panic_of(pool, (edit jobs) => _ = jobs.open_cursor(collection, group)) == message
   expect panic_of(pool, (edit jobs) => jobs.walk(collection, group, (edit _, _) => {})) == message
+}
+
+// Opens a cursor on a copy of the pool. With `in_a_gap`, the pool has a later cursor of its own.
+fn foreign_cursor(edit pool: Pool<Jobs>, in_a_gap: Bool) -> Cursor<Jobs> {
+  var other = copy pool
+  if in_a_gap {
+    first = pool.open_cursor(:ready)
+    _ = pool.open_cursor(:ready)
+    pool.close_cursor(first)
+  }
+
+  other.open_cursor(:ready)
+}
+
+test "a cursor that the pool doesn't have can't be used or closed" {
+  pool = Pool<Jobs>.new(9)
+  (in_a_gap, call) = (each(false, true), each(0..4))
+  message = panic_of(pool, (edit jobs) => {
+    cursor = foreign_cursor(edit jobs, in_a_gap)
+    match call {
+      0 => _ = jobs.current(cursor)
+      1 => _ = jobs.step_forward(cursor)
+      2 => _ = jobs.step_backward(cursor)
+      else => jobs.close_cursor(cursor)
+    }
+  })
+
+  expect message == "the cursor was opened by another pool"
+}
+
+test "a walk's visitor can't put another pool in its pool's place" {
+  var pool = Pool<Jobs>.new(9)
+  _ = pool.add(Job { number: 1 }, [:ready])
+  expect panic_of(pool, (edit jobs) => jobs.walk(:ready, (edit walked, _) => walked = Pool.new(9)))
+    == "the cursor was opened by another pool"
 }
 
 type Unfinished = sorted | unique | grouped
