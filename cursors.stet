@@ -10,6 +10,8 @@ part of intrusive
 // slower, so close it when you're done, or use `walk`.
 pub unique type Cursor<L> { index: Size }
 
+const foreign = "the cursor was opened by another pool"
+
 type Mark<L: Layout> { collection: L, chain: Int, place: Place<L.Key> }
 
 // `vacated` is where a record used to be: just after that slot, or at the start if it's nil. In a
@@ -28,6 +30,7 @@ pub fn Pool.open_cursor_at(edit self, id: Id<L>, collection: L) -> Cursor<L>? {
 }
 
 pub fn Pool.close_cursor(edit self, take cursor: Cursor<L>) {
+  if @marks.get(cursor.index) is not some(some(_)) { panic(foreign) }
   @marks[cursor.index] = none
   @open_marks.retain(index => index != cursor.index)
   while @marks.last() is some(none) { _ = @marks.pop() }
@@ -44,8 +47,9 @@ pub fn Pool.step_forward(edit self, cursor: Cursor<L>) -> Id<L>? { @step(cursor,
 // Steps to the previous record. If there's none, the cursor stays put.
 pub fn Pool.step_backward(edit self, cursor: Cursor<L>) -> Id<L>? { @step(cursor, backward) }
 
-// Visits a collection's records in order, and lets `visit` change the pool in any way. A record
-// that it adds or moves ahead of the walk is visited when the walk gets there, even a second time.
+// Visits a collection's records in order, and lets `visit` make any call on the pool, though not
+// replace it. A record that it adds or moves ahead of the walk is visited when the walk gets there,
+// even a second time.
 pub fn Pool.walk<L: Layout, E>(
   edit self,
   collection: L,
@@ -72,7 +76,8 @@ fn Pool.open(edit self, mark: Mark<L>) -> Cursor<L> {
 }
 
 fn Pool.mark(self, cursor: Cursor<L>) -> edit Mark<L> {
-  @marks[cursor.index] else panic("the cursor was opened by another pool")
+  if cursor.index >= @marks.size { panic(foreign) }
+  @marks[cursor.index] else panic(foreign)
 }
 
 inline fn Pool.step(edit self, cursor: Cursor<L>, side: Side) -> Id<L>? {

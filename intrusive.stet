@@ -31,7 +31,7 @@ pub type Pool<L: Layout> {
   homes: ProofOnly<Table<(Slot, Int), Int>> = proof_only(Table.filled(0)),
   keys: ProofOnly<Table<(Slot, Int), L.Key?>> = proof_only(Table.filled(none)),
 }
-  // A walk's visitor can only change the pool through the other methods.
+  // A walk's visitor can only call the other methods, or put another pool in this one's place.
   claim every pub method except [walk] {
     if (old self).is_valid() { @is_valid() and @revives_no_id(old self) }
   }
