@@ -53,6 +53,27 @@ pub fn apply(edit pool: Pool<Jobs>, change: Change) fails Refusal {
   }
 }
 
+pub data TooLate {}
+
+// `update` is only proved for the closures that it's given, so this one reads, writes and may then
+// fail. It has to be for a real layout, since a proof for any layout doesn't try one that fails.
+pub fn postpone(edit pool: Pool<Jobs>, id: Id<Jobs>, limit: Int) fails Refusal | TooLate {
+  spec was = old pool
+  claim if fails { identical(pool, was) }
+  claim if was.is_valid() and succeeds {
+    was.record_of(id) is some(before)
+      and pool.record_of(id) is some(after)
+      and (after.number, after.owner) == (before.number, before.owner)
+      and after.deadline == before.deadline + 1
+      and after.deadline <= limit
+  }
+
+  pool.update(id, (edit job) => {
+    job.deadline += 1
+    if job.deadline > limit { fail TooLate {} }
+  })
+}
+
 spec fn shares_links(collection: Jobs) -> Bool { collection is :ready | :blocked | :sleeping }
 
 // These are the three ways into a collection. None lets a record into two that share links.
