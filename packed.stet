@@ -42,7 +42,14 @@ pub fn stored<R: Packed>(value: R, take bytes: List<u8>) -> List<u8>? {
 pub spec fn unpacked<R: Packed>(bytes: [u8]) -> R? {
   opaque
 
-  if bytes.size == R.size { R.load(bytes, 0) } else { none }
+  if bytes.size == R.size { loaded<R>(bytes) } else { none }
+}
+
+// Only proofs call this. If they called an inline `load` themselves, each would get all its code.
+fn loaded<R: Packed>(bytes: [u8]) -> R {
+  require bytes.size == R.size
+
+  R.load(bytes, 0)
 }
 
 const corrupt = "these bytes weren't written by Packed.store"
