@@ -95,6 +95,11 @@ pub fn Pool.new(capacity: u32) -> Pool<L> {
   claim result.capacity() == capacity and result.size() == 0
   claim every id: Id<L> { not result.holds(id) }
 
+  // The links are wide enough to number each record, and no wider.
+  claim every width in 1..=4 {
+    (result.link_width() <= width) == (capacity < 1 << (8 * width))
+  }
+
   pool = Pool<L> {
     slots: Slots.new(capacity, L.count, plan<L>.link_count, L.Record.size),
     chains: List.filled(plan<L>.chain_count, Chain.empty()),

@@ -133,6 +133,7 @@ pub fn Slots.new(
   record_size: Size,
 ) -> Slots {
   claim if collection_count > 0 and link_count > 0 { result.is_valid() }
+  claim result.width == width_for(capacity)
   claim result.size == 0 and every slot: Slot { not result.holds(slot) }
   claim every slot: Slot, collection: Int { result.states.at((slot, collection)) == 0 }
   claim result.shape
