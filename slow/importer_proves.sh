@@ -1,7 +1,7 @@
 #!/bin/sh
 # If a program has a claim on a function that uses a pool, Stet proves this package's claims again
 # for that program's layout. This checks that they still go through for an awkward one. Run it from
-# the package's folder. It takes a few minutes.
+# the package's folder. It can take ten minutes.
 set -eu
 
 package=$PWD
