@@ -1,12 +1,7 @@
 # Notes
 
 ## Open questions about the spec
-- **May two exclusive collections hold a record if their links happen not to overlap?** No. What's refused goes by the declaration, so a program behaves the same however its links are laid out.
-- **What does "a cursor survives" mean?** It keeps the place where its record was, and steps from there in either direction, whatever else is added or removed.
-- **Should a walk meet a record again once its key has been raised?** It does, as it meets any record that's put ahead of it. So a walk of a deadline tree that puts off every job never ends. The alternative is to skip what has been added or moved since the walk began, which needs a mark in each slot, and would stop a walk from draining a queue that grows.
-- **Is it worth 4 bytes a slot that an old id never finds a new record?** We suppose so, and count a slot's uses in 8 bytes. With 4, a busy pool gave out an old id again within a minute.
-- **Should a pool refuse an id or a cursor from another pool with the same layout?** It can't tell, and may act on a record of its own. The alternative is a tag that the caller gives each pool, and that each id carries.
-- **Should an id be usable as a key, or each tree have its own type of key?** Neither is possible, so records that are sorted by an owner in another pool need that owner's number too.
+None.
 
 ## Rules that must always hold
 1. A record is never in two collections that share link bytes.
@@ -15,16 +10,28 @@
 4. A call that's refused, such as an update that would duplicate a unique key, changes nothing.
 5. A cursor whose record is removed carries on from the same place, and skips nothing.
 6. A record reads back as it was written, whatever is done to its links or its neighbors.
-7. Once a pool is made, its records and links need no more memory.
+7. Once a pool is made, its records and links need no more memory. Only changing a range, or moving one into a unique tree, borrows some, in proportion to the range and until the call returns.
+8. A range call acts exactly once on each record whose key was in the range when the call began, and on no other.
+9. A range call that's refused, or whose edit fails, leaves every record, collection and cursor as it was.
 
 ## Other rules
+- Exclusion goes by the declaration. Two exclusive collections never hold the same record, even if their links happen not to overlap.
+- A cursor whose record leaves keeps the place where it was, and steps from there in either direction, whatever else is added or removed.
+- A walk meets any record that's put ahead of it, even one that it has met already.
 - A record may be in no collection at all. It stays in the pool until it's removed.
 - A key or a group only has to be acceptable while the record is in that collection.
 - An update that leaves a key as it was keeps the record's turn among equal keys. A changed key goes after its new equals, and a changed group goes to the back of its new list.
 - A cursor's step that finds nothing leaves it where it was, so it can find a record that's added later.
 - In a list, a record that's put into the gap where a cursor waits is behind the cursor if it went in by `:front` or `:after`, and otherwise ahead. In a tree, it's behind only if its key is less than the one that the cursor's record had.
+- A range that's moved into its own tree keeps its order. As after single moves, a cursor in it is left with no current record, in front of all the records that have its key.
+- Changing a range runs all the edits before it checks any result. So if an edit fails, the caller gets that failure, even if an earlier result would have been refused.
 - Opening a cursor may allocate.
 - `==` compares two pools' memory, so pools with the same records and collections may be unequal.
 - If a call could be refused for several reasons, it gives one of them.
 - A layout that has a tree but no `key`, or a `:lists(n)` but no `group`, panics when a record first joins that collection.
 - A record with an array of size 0, or a field that its Packed line skips, is refused when the program is built.
+
+## Limits
+- A slot counts its uses in 8 bytes, and not 4, so that an id is never given twice.
+- Ids and cursors carry no mark of their pool, so another pool with the same layout may take one for its own.
+- A layout's trees share one type of key, and an id isn't a key.
