@@ -3,7 +3,7 @@
 
 pub module
 
-part cursors, linking, reading, updating, validity, proofs/changes, proofs/updates
+part cursors, linking, ranges, reading, updating, validity, proofs/changes, proofs/updates
 
 import ./chains { Chain, Gap, Side, backward, beside, can_insert, forward, keeps_records, opposite }
 import ./layout { are_exclusive, group_of, is_plan_for, key_of, kind_of, number_of, plan, plan_of }

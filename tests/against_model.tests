@@ -1,6 +1,6 @@
 // Makes the same random calls on a pool and on the model, and compares everything after each one.
 
-import intrusive { Cursor, Id, Layout, Pool, Position, Refusal }
+import intrusive { Bound, Cursor, Id, Layout, Pool, Position, Range, Refusal }
 import random { Rng }
 import ./jobs { Job, Jobs, owner_count }
 import ./model { Model, Sample, all_rows, is_tree, position_of }
@@ -134,6 +134,21 @@ fn Trial.any_id(edit self) -> Id<L> {
 fn Trial.any_record(edit self, like: L.Record? = none) -> L.Record {
   parent = @any_id()
   @draw(edit @rng, parent, like)
+}
+
+fn Trial.any_range(edit self) -> Range<L> {
+  trees = L.cases.filter(is_tree)
+  tree = trees[@rng.below(trees.size)]
+  Range { tree, lower: @any_bound(tree), upper: @any_bound(tree) }
+}
+
+fn Trial.any_bound(edit self, tree: L) -> Bound<L.Key> {
+  key = tree.key(@any_record())
+  match @rng.below(4) {
+    0 => :included(key)
+    1 => :excluded(key)
+    else => :unbounded
+  }
 }
 
 // Returns whether the call was made. It has to be refused exactly if there's a reason, and for one
@@ -275,6 +290,11 @@ fn Trial.compare(edit self) {
   expect @pool.get(id) == @model.records.get(id)
   held = @model.collections_of(id)
   for collection in L.cases { expect @pool.is_in(id, collection) == held.has(collection) }
+
+  range = @any_range()
+  in_range = @model.members_in(range).map(member => (member, @model.records[member]))
+  expect @pool.members_in(range).list() == in_range and @pool.count_in(range) == in_range.size
+  expect @pool.reversed_members_in(range).list() == in_range.reversed()
 
   probe = @any_record()
   for (collection, group) in all_rows<L>() {

@@ -1,6 +1,6 @@
 // The calls that README.md and NOTES.md say will panic.
 
-import intrusive { Cursor, Kind, Layout, Pool, Position, Refusal }
+import intrusive { Cursor, Kind, Layout, Pool, Position, Range, Refusal }
 import runtime
 import sim
 import tasks
@@ -37,6 +37,16 @@ test "a list can't be searched by key, even if it's empty" {
   expect panic_of(pool, (edit jobs) => _ = jobs.find(list, 0)) == message
   expect panic_of(pool, (edit jobs) => _ = jobs.first_at_least(list, 0)) == message
   expect panic_of(pool, (edit jobs) => _ = jobs.last_at_most(list, 0)) == message
+}
+
+test "a list has no ranges, not even unbounded or empty ones" {
+  pool = Pool<Jobs>.new(9)
+  tree = each(Jobs.ready, Jobs.owned)
+  range = each(Range { tree }, Range { tree, lower: :included(1), upper: :included(0) })
+  message = "only a tree can be searched by key"
+  expect panic_of(pool, (edit jobs) => _ = jobs.members_in(range)) == message
+  expect panic_of(pool, (edit jobs) => _ = jobs.reversed_members_in(range)) == message
+  expect panic_of(pool, (edit jobs) => _ = jobs.count_in(range)) == message
 }
 
 test "a call needs a group that the collection has, and no group if it has none" {

@@ -1,7 +1,7 @@
 // A plain version of a pool: a Map of records, and a List for each list or tree. It reads the
 // layout's declaration, and shares no code with the package.
 
-import intrusive { Id, Layout, Position, Refusal }
+import intrusive { Id, Layout, Position, Range, Refusal }
 
 // A layout that can be tried against the model.
 pub trait Sample: Key { const cases: List<Self> }
@@ -55,6 +55,16 @@ pub fn Model.new() -> Model<L> {
 
 pub fn Model.members(self, row: Row<L>) -> List<Id<L>> {
   @rows[row].filter_map(entry => if entry.holder is :record(id) { id } else { none })
+}
+
+pub fn Model.members_in(self, range: Range<L>) -> List<Id<L>> {
+  @members((range.tree, none)).filter(id => {
+    key = range.tree.key(@records[id])
+    is_too_low = range.lower is :included(low) | :excluded(low) and key < low
+    is_too_high = range.upper is :included(high) | :excluded(high) and key > high
+    is_excluded = [range.lower, range.upper].has(:excluded(key))
+    not (is_too_low or is_too_high or is_excluded)
+  })
 }
 
 pub fn Model.collections_of(self, id: Id<L>) -> List<L> {

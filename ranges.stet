@@ -1,0 +1,77 @@
+// Calls on all the records of a tree whose keys are between two bounds.
+
+part of intrusive
+
+pub type Bound<K> = unbounded | included(K) | excluded(K)
+
+// If the bounds admit no key, the range is empty. A call panics if `tree` is a list.
+pub data Range<L: Layout> {
+  tree: L,
+  lower: Bound<L.Key> = :unbounded,
+  upper: Bound<L.Key> = :unbounded,
+}
+
+// Goes through a range's ids and records in the tree's order.
+pub inline fn Pool.members_in(self, range: Range<L>) -> RangeMembers<L> {
+  RangeMembers { pool: self, range, side: forward, upcoming: @first_in(range) }
+}
+
+pub inline fn Pool.reversed_members_in(self, range: Range<L>) -> RangeMembers<L> {
+  RangeMembers { pool: self, range, side: backward, upcoming: @last_in(range) }
+}
+
+pub type RangeMembers<L: Layout> { pool: read Pool<L>, range: Range<L>, side: Side, upcoming: Slot }
+
+pub RangeMembers<L> is Iterator {
+  fn next(edit self) -> (Id<L>, L.Record)? {
+    slot = @upcoming
+    if slot == nil { return none }
+    @upcoming = @pool.neighbor_in(@range, slot, @side)
+    (@pool.id_of(slot), @pool.record(slot))
+  }
+}
+
+// Unlike `count`, this goes through the records.
+pub fn Pool.count_in(self, range: Range<L>) -> Size {
+  var count: Size = 0, slot = @first_in(range)
+  while slot != nil {
+    count += 1
+    slot = @neighbor_in(range, slot, forward)
+  }
+
+  count
+}
+
+fn Pool.first_in(self, range: Range<L>) -> Slot {
+  @only_if_in(range, @find_gap(range.tree, key => range.starts_after(key)).next)
+}
+
+fn Pool.last_in(self, range: Range<L>) -> Slot {
+  @only_if_in(range, @find_gap(range.tree, key => not range.ends_before(key)).previous)
+}
+
+inline fn Pool.neighbor_in(self, range: Range<L>, slot: Slot, side: Side) -> Slot {
+  @only_if_in(range, @neighbor(slot, range.tree, side))
+}
+
+inline fn Pool.only_if_in(self, range: Range<L>, slot: Slot) -> Slot {
+  if slot != nil and range.has(@key_at(slot, range.tree)) { slot } else { nil }
+}
+
+inline fn Range.has(self, key: L.Key) -> Bool { not @starts_after(key) and not @ends_before(key) }
+
+inline fn Range.starts_after(self, key: L.Key) -> Bool {
+  match @lower {
+    :unbounded => false
+    :included(bound) => key < bound
+    :excluded(bound) => key <= bound
+  }
+}
+
+inline fn Range.ends_before(self, key: L.Key) -> Bool {
+  match @upper {
+    :unbounded => false
+    :included(bound) => bound < key
+    :excluded(bound) => bound <= key
+  }
+}

@@ -1,0 +1,60 @@
+import intrusive { Id, Kind, Layout, Pool, Range }
+
+data Job { number: Int, owner: Int, deadline: Int }
+type Jobs = ready | sleeping | owned | numbered | booked
+
+Jobs is Layout {
+  Record = Job
+  exclusive = [[:ready, :sleeping]]
+
+  fn kind(self) -> Kind {
+    match self {
+      :ready => :list
+      :sleeping => :tree
+      :owned => :lists(2)
+      :numbered | :booked => :unique_tree
+    }
+  }
+
+  fn key(self, job: Job) -> Int {
+    if self == :numbered { job.number } else { job.deadline }
+  }
+
+  fn group(self, job: Job) -> Int { job.owner }
+}
+
+// Jobs 1 to 5 have the deadlines 10, 20, 20, 30 and 40, and the owners 0, 1, 0, 1 and 0.
+fn five_jobs() -> (Pool<Jobs>, Map<Int, Id<Jobs>>) {
+  var pool = Pool<Jobs>.new(9), ids = Map<Int, Id<Jobs>>()
+  for i, deadline in [10, 20, 20, 30, 40] {
+    job = Job { number: i + 1, owner: i % 2, deadline }
+    ids[job.number] = pool.add(job, [:sleeping, :owned, :numbered])
+  }
+
+  (pool, ids)
+}
+
+fn between(tree: Jobs, low: Int, high: Int) -> Range<Jobs> {
+  Range { tree, lower: :included(low), upper: :included(high) }
+}
+
+test "a range is read in order or in reverse, and counted" {
+  (pool, ids) = five_jobs()
+  cases: List<(Range<Jobs>, List<Int>)> = [
+    (between(:sleeping, 20, 30), [2, 3, 4]),
+    (Range { tree: :sleeping, lower: :excluded(20) }, [4, 5]),
+    (Range { tree: :sleeping, upper: :excluded(20) }, [1]),
+    (Range { tree: :sleeping }, [1, 2, 3, 4, 5]),
+    (between(:sleeping, 30, 20), []),
+    (Range { tree: :sleeping, lower: :included(20), upper: :excluded(20) }, []),
+    (Range { tree: :sleeping, lower: :excluded(20), upper: :excluded(20) }, []),
+    (Range { tree: :sleeping, lower: :excluded(Int.max_value()) }, []),
+    (between(:sleeping, Int.min_value(), Int.max_value()), [1, 2, 3, 4, 5]),
+    (Range { tree: :booked }, []),
+  ]
+  (range, expected) = each(cases)
+  members = expected.map(number => (ids[number], pool.get(ids[number]) else panic("it was added")))
+  expect pool.members_in(range).list() == members
+  expect pool.reversed_members_in(range).list() == members.reversed()
+  expect pool.count_in(range) == expected.size
+}
