@@ -15,7 +15,8 @@ const foreign = "the cursor was opened by another pool"
 type Mark<L: Layout> { collection: L, chain: Int, place: Place<L.Key> }
 
 // `vacated` is where a record used to be: just after that slot, or at the start if it's nil. In a
-// tree it has the key that the record had, to tell which side a new record belongs on.
+// tree it has the key that the record had, to tell which side a new record belongs on. A cursor
+// that's opened at a key starts as if a record with that key had left.
 type Place<K> = unstarted | on(Slot) | vacated(previous: Slot, key: K?)
 
 // Opens a cursor whose first step goes to the first record, or to the last if it's backward.
@@ -27,6 +28,17 @@ pub fn Pool.open_cursor(edit self, collection: L, group: Int? = none) -> Cursor<
 pub fn Pool.open_cursor_at(edit self, id: Id<L>, collection: L) -> Cursor<L>? {
   if not @is_in(id, collection) { return none }
   @open(Mark { collection, chain: chain_for(collection, @record(id.slot)), place: :on(id.slot) })
+}
+
+// Opens a cursor in a tree, with no current record. Smaller keys are behind it and all others are
+// ahead, even those that are added later.
+pub fn Pool.open_cursor_at_key(edit self, tree: L, key: L.Key) -> Cursor<L> {
+  place = @place_before(tree, key)
+  @open(Mark { collection: tree, chain: chain_named(tree, none), place })
+}
+
+fn Pool.place_before(self, tree: L, key: L.Key) -> Place<L.Key> {
+  :vacated(@gap_before(tree, key).previous, key)
 }
 
 pub fn Pool.close_cursor(edit self, take cursor: Cursor<L>) {

@@ -230,7 +230,11 @@ fn Trial.reopen_cursor(edit self) {
   if @cursors.swap_remove(number) is some(cursor) { @pool.close_cursor(cursor) }
   row = all_rows<L>()[@rng.below(all_rows<L>().size)]
   id = @any_id()
-  if @model.members(row).has(id) {
+  if is_tree(row.0) and @rng.below(3) == 0 {
+    key = row.0.key(@any_record())
+    @cursors[number] = @pool.open_cursor_at_key(row.0, key)
+    @model.open_at_key(number, row.0, key)
+  } else if @model.members(row).has(id) {
     @cursors[number] = @pool.open_cursor_at(id, row.0) else panic("it's a member")
     @model.open(number, row, id)
   } else {

@@ -37,6 +37,7 @@ test "a list can't be searched by key, even if it's empty" {
   expect panic_of(pool, (edit jobs) => _ = jobs.find(list, 0)) == message
   expect panic_of(pool, (edit jobs) => _ = jobs.first_at_least(list, 0)) == message
   expect panic_of(pool, (edit jobs) => _ = jobs.last_at_most(list, 0)) == message
+  expect panic_of(pool, (edit jobs) => _ = jobs.open_cursor_at_key(list, 0)) == message
 }
 
 test "a list has no ranges, not even unbounded or empty ones" {

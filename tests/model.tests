@@ -157,6 +157,15 @@ pub fn Model.open(edit self, cursor: Int, row: Row<L>, on: Id<L>?) {
   @fingers[cursor] = Finger { row, on: on.map(id => Holder<L>.record(id)) }
 }
 
+// The ghost goes after the smaller keys, and before all the others.
+pub fn Model.open_at_key(edit self, cursor: Int, tree: L, key: L.Key) {
+  @forget_ghost(cursor)
+  row: Row<L> = (tree, none)
+  index = @rows[row].count(entry => entry.key is some(other) and other < key)
+  @rows[row].insert(index, Entry { holder: :ghost(cursor), key })
+  @fingers[cursor] = Finger { row, on: :ghost(cursor) }
+}
+
 pub fn Model.current(self, cursor: Int) -> Id<L>? {
   if @fingers[cursor].on is some(:record(id)) { id } else { none }
 }

@@ -58,3 +58,28 @@ test "a range is read in order or in reverse, and counted" {
   expect pool.reversed_members_in(range).list() == members.reversed()
   expect pool.count_in(range) == expected.size
 }
+
+test "a cursor that's opened at a key has that key's records ahead of it" {
+  var (pool, ids) = five_jobs()
+  ahead = pool.open_cursor_at_key(:sleeping, 20)
+  back = pool.open_cursor_at_key(:sleeping, 20)
+  expect pool.current(ahead) is none and pool.current(back) is none
+  expect pool.step_forward(ahead) == ids[2] and pool.step_backward(back) == ids[1]
+}
+
+test "a cursor's key decides which side of it a new record is on" {
+  var (pool, _) = five_jobs()
+  ahead = pool.open_cursor_at_key(:sleeping, 25)
+  back = pool.open_cursor_at_key(:sleeping, 25)
+  smaller = pool.add(Job { number: 6, owner: 0, deadline: 22 }, [:sleeping])
+  equal = pool.add(Job { number: 7, owner: 0, deadline: 25 }, [:sleeping])
+  expect pool.step_forward(ahead) == equal and pool.step_backward(back) == smaller
+}
+
+test "a cursor at a key of an empty tree waits there" {
+  var (pool, ids) = five_jobs()
+  cursor = pool.open_cursor_at_key(:booked, 25)
+  expect pool.step_forward(cursor) is none and pool.step_backward(cursor) is none
+  for number in [5, 1, 4, 2] { pool.join(ids[number], :booked) }
+  expect pool.step_forward(cursor) == ids[4]
+}
