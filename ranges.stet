@@ -42,6 +42,19 @@ pub fn Pool.count_in(self, range: Range<L>) -> Size {
   count
 }
 
+// Removes a range's records from the pool, and returns how many there were.
+pub fn Pool.remove_range(edit self, range: Range<L>) -> ignorable Size {
+  var count: Size = 0, slot = @first_in(range)
+  while slot != nil {
+    next = @neighbor_in(range, slot, forward)
+    _ = @remove(@id_of(slot))
+    count += 1
+    slot = next
+  }
+
+  count
+}
+
 fn Pool.first_in(self, range: Range<L>) -> Slot {
   @only_if_in(range, @find_gap(range.tree, key => range.starts_after(key)).next)
 }

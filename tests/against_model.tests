@@ -112,7 +112,7 @@ fn Trial.any_call(edit self) {
 }
 
 fn Trial.any_call_but_a_walk(edit self) {
-  match @rng.below(16) {
+  match @rng.below(17) {
     0..=2 => @add()
     3 => @remove()
     4..=5 => @join(leaving: none)
@@ -120,8 +120,14 @@ fn Trial.any_call_but_a_walk(edit self) {
     8 => @leave()
     9..=11 => @set(@any_id())
     12 => @reopen_cursor()
-    else => @step_cursor()
+    13..=15 => @step_cursor()
+    else => @any_range_call()
   }
+}
+
+// Removal is rare, or the pool would seldom be full.
+fn Trial.any_range_call(edit self) {
+  if @rng.below(8) == 0 { @remove_range() }
 }
 
 fn Trial.any_collection(edit self) -> L { L.cases[@rng.below(L.cases.size)] }
@@ -223,6 +229,14 @@ fn Trial.set(edit self, id: Id<L>) {
   }
 
   if accepts(reasons, () => @pool.set(id, record)) { @model.set(id, record) }
+}
+
+fn Trial.remove_range(edit self) {
+  range = @any_range()
+  ids = @model.members_in(range)
+  expect @pool.remove_range(range) == ids.size
+  for id in ids { _ = @model.remove(id) }
+  @removed += ids
 }
 
 fn Trial.reopen_cursor(edit self) {

@@ -1,4 +1,4 @@
-import intrusive { Id, Kind, Layout, Pool, Range }
+import intrusive { Cursor, Id, Kind, Layout, Pool, Range }
 
 data Job { number: Int, owner: Int, deadline: Int }
 type Jobs = ready | sleeping | owned | numbered | booked
@@ -36,6 +36,14 @@ fn five_jobs() -> (Pool<Jobs>, Map<Int, Id<Jobs>>) {
 
 fn between(tree: Jobs, low: Int, high: Int) -> Range<Jobs> {
   Range { tree, lower: :included(low), upper: :included(high) }
+}
+
+fn numbers(pool: Pool<Jobs>, collection: Jobs, group: Int? = none) -> List<Int> {
+  pool.members(collection, group).map(((_, job)) => job.number)
+}
+
+fn cursor_on(edit pool: Pool<Jobs>, id: Id<Jobs>, collection: Jobs) -> Cursor<Jobs> {
+  pool.open_cursor_at(id, collection) else panic("it's a member")
 }
 
 test "a range is read in order or in reverse, and counted" {
@@ -82,4 +90,25 @@ test "a cursor at a key of an empty tree waits there" {
   expect pool.step_forward(cursor) is none and pool.step_backward(cursor) is none
   for number in [5, 1, 4, 2] { pool.join(ids[number], :booked) }
   expect pool.step_forward(cursor) == ids[4]
+}
+
+test "removing a range takes its records out of the pool, and cursors carry on" {
+  var (pool, ids) = five_jobs()
+  cursor = cursor_on(edit pool, ids[3], :owned)
+  expect pool.remove_range(between(:sleeping, 20, 30)) == 3
+  expect pool.ids().list() == [ids[1], ids[5]] and pool.count(:owned, 1) == 0
+  for number in [2, 3, 4] { expect pool.get(ids[number]) is none }
+  expect pool.step_forward(cursor) == ids[5]
+}
+
+test "removing an empty range does nothing" {
+  var (pool, _) = five_jobs()
+  before = pool
+  range = each<Range<Jobs>>(between(:sleeping, 30, 20), Range {
+    tree: :sleeping,
+    lower: :included(20),
+    upper: :excluded(20),
+  })
+
+  expect pool.remove_range(range) == 0 and pool == before
 }
