@@ -151,8 +151,25 @@ fn Pool.move_cursors_past(
   }
 }
 
-// The two functions above take this and not the record, so that their callers needn't load all of
-// it.
+// Leaves the cursors as they'd be if each record of a range had left its tree and joined it again.
+fn Pool.move_cursors_before_equals(edit self, range: Range<L>) {
+  for index in @open_marks {
+    mark = @marks[index] else panic("its cursor is open")
+    if mark.collection != range.tree { continue }
+    key = match mark.place {
+      :on(slot) => @key_at(slot, range.tree)
+      :vacated(_, some(kept_key)) => kept_key
+      else => continue
+    }
+
+    if range.has(key) {
+      @marks[index] = Mark { ..mark, place: @place_before(range.tree, key) }
+    }
+  }
+}
+
+// `move_cursors_off` and `move_cursors_past` take this and not the record, so that their callers
+// needn't load all of it.
 inline fn key_if_tree<L: Layout>(collection: L, record: L.Record) -> L.Key? {
   if collection.kind().is_tree() { collection.key(record) } else { none }
 }

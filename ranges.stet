@@ -55,6 +55,52 @@ pub fn Pool.remove_range(edit self, range: Range<L>) -> ignorable Size {
   count
 }
 
+// Moves a range's records out of its tree and into a collection, as `move` would one by one, and
+// returns how many there were. If any of them is refused, none moves.
+pub fn Pool.move_range(edit self, range: Range<L>, to: L) -> ignorable Size fails Refusal {
+  // Each record would go after its equals, so they'd all end up in the order that they have now.
+  if to == range.tree {
+    count = @count_in(range)
+    @move_cursors_before_equals(range)
+    return count
+  }
+
+  @check_each_joins(range, to)
+  if to.kind() == :unique_tree { @check_keys_differ(range, to) }
+  @move_each(range, to)
+}
+
+fn Pool.check_each_joins(self, range: Range<L>, to: L) fails Refusal {
+  var slot = @first_in(range)
+  while slot != nil {
+    @check_join(@id_of(slot), @record(slot), to, :back, leaving: range.tree)
+    slot = @neighbor_in(range, slot, forward)
+  }
+}
+
+// Checks that no two of a range's records would have the same key in another tree.
+fn Pool.check_keys_differ(self, range: Range<L>, tree: L) fails Refusal {
+  var keys = Set<L.Key>(), slot = @first_in(range)
+  while slot != nil {
+    if not keys.add(tree.key(@record(slot))) { fail :duplicate_key(tree.number()) }
+    slot = @neighbor_in(range, slot, forward)
+  }
+}
+
+fn Pool.move_each(edit self, range: Range<L>, to: L) -> Size {
+  var count: Size = 0, slot = @first_in(range)
+  while slot != nil {
+    next = @neighbor_in(range, slot, forward)
+    record = @record(slot)
+    @unlink(slot, record, range.tree)
+    @link(slot, record, to, :back)
+    count += 1
+    slot = next
+  }
+
+  count
+}
+
 fn Pool.first_in(self, range: Range<L>) -> Slot {
   @only_if_in(range, @find_gap(range.tree, key => range.starts_after(key)).next)
 }

@@ -127,7 +127,7 @@ fn Trial.any_call_but_a_walk(edit self) {
 
 // Removal is rare, or the pool would seldom be full.
 fn Trial.any_range_call(edit self) {
-  if @rng.below(8) == 0 { @remove_range() }
+  if @rng.below(8) == 0 { @remove_range() } else { @move_range() }
 }
 
 fn Trial.any_collection(edit self) -> L { L.cases[@rng.below(L.cases.size)] }
@@ -237,6 +237,24 @@ fn Trial.remove_range(edit self) {
   expect @pool.remove_range(range) == ids.size
   for id in ids { _ = @model.remove(id) }
   @removed += ids
+}
+
+fn Trial.move_range(edit self) {
+  range = @any_range()
+  to = @any_collection()
+  ids = @model.members_in(range)
+  var moved = copy @model, reasons = List<Refusal>()
+  for id in ids {
+    moved.leave(id, range.tree)
+    objections = moved.objections(moved.records[id], moved.collections_of(id), to, id)
+    if objections.is_empty() { moved.join(id, to, :back) }
+    reasons += objections
+  }
+
+  var count = 0
+  if not accepts(reasons, () => count = @pool.move_range(range, to)) { return }
+  expect count == ids.size
+  @model = moved
 }
 
 fn Trial.reopen_cursor(edit self) {

@@ -49,6 +49,8 @@ test "a list has no ranges, not even unbounded or empty ones" {
   expect panic_of(pool, (edit jobs) => _ = jobs.reversed_members_in(range)) == message
   expect panic_of(pool, (edit jobs) => _ = jobs.count_in(range)) == message
   expect panic_of(pool, (edit jobs) => _ = jobs.remove_range(range)) == message
+  to = each(tree, Jobs.sleeping)
+  expect panic_of(pool, (edit jobs) => _ = jobs.move_range(range, to)) == message
 }
 
 test "a call needs a group that the collection has, and no group if it has none" {

@@ -112,3 +112,48 @@ test "removing an empty range does nothing" {
 
   expect pool.remove_range(range) == 0 and pool == before
 }
+
+test "moving a range wakes its jobs in order, and a cursor stays behind" {
+  var (pool, ids) = five_jobs()
+  cursor = cursor_on(edit pool, ids[2], :sleeping)
+  expect pool.move_range(Range { tree: :sleeping, upper: :included(20) }, :ready) == 3
+  expect numbers(pool, :ready) == [1, 2, 3] and numbers(pool, :sleeping) == [4, 5]
+  expect numbers(pool, :owned, 0) == [1, 3, 5] and numbers(pool, :owned, 1) == [2, 4]
+  expect numbers(pool, :numbered) == [1, 2, 3, 4, 5]
+  expect pool.current(cursor) is none and pool.step_forward(cursor) == ids[4]
+}
+
+test "a range can't bring the same key into a unique tree twice" {
+  var (pool, ids) = five_jobs()
+  cursor = cursor_on(edit pool, ids[1], :sleeping)
+  before = pool
+  expect pool.move_range(Range { tree: :sleeping }, :booked) fails :duplicate_key(Int(Jobs.booked))
+  expect pool.count(:booked) == 0 and numbers(pool, :sleeping) == [1, 2, 3, 4, 5]
+  expect pool.current(cursor) == ids[1] and pool == before
+}
+
+test "no record of a range moves if the last one is excluded" {
+  var (pool, ids) = five_jobs()
+  for number in [1, 2] { pool.leave(ids[number], :sleeping) }
+  before = pool
+  expect pool.move_range(between(:numbered, 1, 3), :ready) fails :excluded_by(Int(Jobs.sleeping))
+  expect pool.count(:ready) == 0 and numbers(pool, :numbered) == [1, 2, 3, 4, 5]
+  expect pool == before
+}
+
+test "a range's records go to the back of their own groups, if those all exist" {
+  var (pool, ids) = five_jobs()
+  for number in [1, 2, 3] { pool.leave(ids[number], :owned) }
+  pool.update(ids[3], (edit job) => job.owner = 2)
+  expect pool.move_range(between(:numbered, 1, 3), :owned) fails :no_such_group(Int(Jobs.owned), 2)
+  expect pool.move_range(between(:numbered, 1, 2), :owned) == 2
+  expect numbers(pool, :owned, 0) == [5, 1] and numbers(pool, :owned, 1) == [4, 2]
+}
+
+test "a range that moves into its own tree keeps its order, and a cursor goes before its equals" {
+  var (pool, ids) = five_jobs()
+  cursor = cursor_on(edit pool, ids[3], :sleeping)
+  expect pool.move_range(between(:sleeping, 10, 30), :sleeping) == 4
+  expect numbers(pool, :sleeping) == [1, 2, 3, 4, 5]
+  expect pool.current(cursor) is none and pool.step_forward(cursor) == ids[2]
+}
