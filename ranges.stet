@@ -101,6 +101,26 @@ fn Pool.move_each(edit self, range: Range<L>, to: L) -> Size {
   count
 }
 
+// Lets `change` edit a copy of each of a range's records, in order, and then stores them as `set`
+// would one by one, except that unique keys only have to differ at the end. Returns how many there
+// were. If `change` fails or any record is refused, nothing is stored.
+pub inline fn Pool.update_range<L: Layout, E>(
+  edit self,
+  range: Range<L>,
+  change: fn(edit L.Record) fails E,
+) -> ignorable Size fails Refusal | E {
+  var revisions = List<Revision<L>>(), slot = @first_in(range)
+  while slot != nil {
+    var record = @record(slot)
+    change(edit record)
+    revisions.push(Revision { slot, record })
+    slot = @neighbor_in(range, slot, forward)
+  }
+
+  @set_all(revisions)
+  revisions.size
+}
+
 fn Pool.first_in(self, range: Range<L>) -> Slot {
   @only_if_in(range, @find_gap(range.tree, key => range.starts_after(key)).next)
 }

@@ -1,4 +1,4 @@
-// Changing a record that may be in collections.
+// Changing records that may be in collections.
 
 part of intrusive
 
@@ -74,6 +74,64 @@ pub inline fn Pool.update<L: Layout, E>(edit self, id: Id<L>, change: fn(edit L.
   var record = @get(id) else fail Refusal.removed
   change(edit record)
   @set(id, record)
+}
+
+// New values for the record in a slot.
+data Revision<L: Layout> { slot: Slot, record: L.Record }
+
+// Replaces several different records, or none of them. They all leave their old places before any
+// takes a new one, so a unique tree never has a key twice. A record goes after its equals or to the
+// back, whether or not others have left yet, so they end up where single calls would put them.
+fn Pool.set_all(edit self, revisions: [Revision<L>]) fails Refusal {
+  for number in 0..L.count {
+    collection = L.with_number(number)
+    match collection.kind() {
+      :list | :tree => {}
+      :lists(_) => @check_new_groups(collection, revisions)
+      :unique_tree => @check_new_keys(collection, revisions)
+    }
+  }
+
+  var displaced = List<(Slot, L)>()
+  for revision in revisions { @store_unlinked(revision, edit displaced) }
+  for (slot, collection) in displaced { @link(slot, @record(slot), collection, :back) }
+}
+
+fn Pool.check_new_groups(self, collection: L, revisions: [Revision<L>]) fails Refusal {
+  for revision in revisions {
+    if @is_linked(revision.slot, collection) { @check_admits(collection, revision.record) }
+  }
+}
+
+// A record may take a key that another one gives up.
+fn Pool.check_new_keys(self, tree: L, revisions: [Revision<L>]) fails Refusal {
+  var given_up = Set<L.Key>(), taken = Set<L.Key>()
+  for revision in revisions {
+    current = @record(revision.slot)
+    if not @is_displaced(revision.slot, tree, current, revision.record) { continue }
+    given_up.add(tree.key(current))
+    if not taken.add(tree.key(revision.record)) { fail :duplicate_key(tree.number()) }
+  }
+
+  for key in taken {
+    if not given_up.has(key) and @find(tree, key) is not none { fail :duplicate_key(tree.number()) }
+  }
+}
+
+// Stores a record's new values, after taking it out of the collections where they'd be misplaced.
+// Those are added to `displaced`.
+fn Pool.store_unlinked(edit self, revision: Revision<L>, edit displaced: List<(Slot, L)>) {
+  slot = revision.slot
+  current = @record(slot)
+  for number in 0..L.count {
+    collection = L.with_number(number)
+    if @is_displaced(slot, collection, current, revision.record) {
+      @unlink(slot, current, collection)
+      displaced.push((slot, collection))
+    }
+  }
+
+  @slots.set_record(slot, revision.record)
 }
 
 // Whether a change to a record's values takes it from its place in a collection.

@@ -127,7 +127,11 @@ fn Trial.any_call_but_a_walk(edit self) {
 
 // Removal is rare, or the pool would seldom be full.
 fn Trial.any_range_call(edit self) {
-  if @rng.below(8) == 0 { @remove_range() } else { @move_range() }
+  match @rng.below(8) {
+    0 => @remove_range()
+    1..=3 => @move_range()
+    else => @update_range()
+  }
 }
 
 fn Trial.any_collection(edit self) -> L { L.cases[@rng.below(L.cases.size)] }
@@ -159,8 +163,8 @@ fn Trial.any_bound(edit self, tree: L) -> Bound<L.Key> {
 
 // Returns whether the call was made. It has to be refused exactly if there's a reason, and for one
 // of those reasons.
-fn accepts(reasons: [Refusal], call: fn() fails Refusal) -> Bool {
-  call() catch refusal {
+fn accepts(reasons: [Refusal], call: fn() fails Refusal | Objection) -> Bool {
+  call() catch Refusal(refusal) {
     expect reasons.has(refusal)
     return false
   }
@@ -255,6 +259,60 @@ fn Trial.move_range(edit self) {
   if not accepts(reasons, () => count = @pool.move_range(range, to)) { return }
   expect count == ids.size
   @model = moved
+}
+
+data Objection {}
+
+// The model's trees can hold a key twice, so it takes the records one by one, and is judged last.
+fn Trial.update_range(edit self) {
+  range = @any_range()
+  ids = @model.members_in(range)
+  records = ids.map(id => @model.records[id])
+  revised = @any_revision_of(records)
+  var updated = copy @model, reasons = List<Refusal>()
+  for i, id in ids {
+    groupless = @model.collections_of(id)
+      .flat_map(to => @model.objections(revised[i], [], to, id))
+      .filter(reason => reason is :no_such_group(_, _))
+    if groupless.is_empty() { updated.set(id, revised[i]) }
+    reasons += groupless
+  }
+
+  for id in ids {
+    for to in updated.collections_of(id) {
+      reasons += updated.objections(updated.records[id], [], to, id)
+    }
+  }
+
+  // The edit usually gets through all the records.
+  limit = @rng.below(8 * room)
+  var seen = List<L.Record>(), count = 0
+  is_accepted = accepts(reasons, () => {
+    count = @pool.update_range(range, (edit record) => {
+      if seen.size == limit { fail Objection {} }
+      seen.push(record)
+      record = revised[seen.size - 1]
+    })
+  }) catch Objection(_) {
+    expect limit < ids.size and seen == records[..limit]
+    return
+  }
+
+  expect seen == records
+  if not is_accepted { return }
+  expect count == ids.size
+  @model = updated
+}
+
+// Random values seldom fit several unique trees, so the records often trade the ones they have.
+fn Trial.any_revision_of(edit self, records: [L.Record]) -> List<L.Record> {
+  var revised = copy records
+  if @rng.below(2) == 0 { @rng.shuffle(edit revised) }
+  for edit record in revised {
+    if @rng.below(records.size) == 0 { record = @any_record(like: record) }
+  }
+
+  revised
 }
 
 fn Trial.reopen_cursor(edit self) {

@@ -49,6 +49,7 @@ test "a list has no ranges, not even unbounded or empty ones" {
   expect panic_of(pool, (edit jobs) => _ = jobs.reversed_members_in(range)) == message
   expect panic_of(pool, (edit jobs) => _ = jobs.count_in(range)) == message
   expect panic_of(pool, (edit jobs) => _ = jobs.remove_range(range)) == message
+  expect panic_of(pool, (edit jobs) => _ = jobs.update_range(range, (edit _) => {})) == message
   to = each(tree, Jobs.sleeping)
   expect panic_of(pool, (edit jobs) => _ = jobs.move_range(range, to)) == message
 }

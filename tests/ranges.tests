@@ -42,6 +42,10 @@ fn numbers(pool: Pool<Jobs>, collection: Jobs, group: Int? = none) -> List<Int> 
   pool.members(collection, group).map(((_, job)) => job.number)
 }
 
+fn deadlines(pool: Pool<Jobs>) -> List<Int> {
+  pool.members(:sleeping).map(((_, job)) => job.deadline)
+}
+
 fn cursor_on(edit pool: Pool<Jobs>, id: Id<Jobs>, collection: Jobs) -> Cursor<Jobs> {
   pool.open_cursor_at(id, collection) else panic("it's a member")
 }
@@ -156,4 +160,64 @@ test "a range that moves into its own tree keeps its order, and a cursor goes be
   expect pool.move_range(between(:sleeping, 10, 30), :sleeping) == 4
   expect numbers(pool, :sleeping) == [1, 2, 3, 4, 5]
   expect pool.current(cursor) is none and pool.step_forward(cursor) == ids[2]
+}
+
+test "records whose keys change go after their new equals, in the range's order" {
+  var (pool, _) = five_jobs()
+  expect pool.update_range(between(:sleeping, 10, 20), (edit job) => job.deadline += 20) == 3
+  expect numbers(pool, :sleeping) == [4, 1, 5, 2, 3] and deadlines(pool) == [30, 30, 40, 40, 40]
+}
+
+test "each record is changed once, even if it's put further on in the range" {
+  var (pool, _) = five_jobs()
+  expect pool.update_range(Range { tree: :sleeping }, (edit job) => job.deadline += 5) == 5
+  expect deadlines(pool) == [15, 25, 25, 35, 45]
+}
+
+test "a run of unique keys can be shifted" {
+  var (pool, _) = five_jobs()
+  range = Range<Jobs> { tree: :numbered, lower: :included(2) }
+  expect pool.update_range(range, (edit job) => job.number += 1) == 4
+  expect numbers(pool, :numbered) == [1, 3, 4, 5, 6]
+}
+
+test "two unique keys can be swapped" {
+  var (pool, _) = five_jobs()
+  range = between(:sleeping, 20, 20)
+  expect pool.update_range(range, (edit job) => job.number = 5 - job.number) == 2
+  expect numbers(pool, :sleeping) == [1, 3, 2, 4, 5] and numbers(pool, :numbered) == [1, 2, 3, 4, 5]
+}
+
+test "a change is refused if a unique key would be there twice at the end" {
+  var (pool, _) = five_jobs()
+  before = pool
+
+  // The key is held outside the range, is new to both, or is kept by a record of the range.
+  (low, high, step, least) = each((2, 4, 1, 0), (1, 2, 0, 9), (1, 2, 0, 2))
+  expect pool.update_range(between(:numbered, low, high), (edit job) => {
+    job.number = max(job.number + step, least)
+  }) fails :duplicate_key(Int(Jobs.numbered))
+
+  expect pool == before
+}
+
+data Stubborn { number: Int }
+
+test "an edit that fails, or a group that doesn't exist, changes nothing" {
+  var (pool, ids) = five_jobs()
+  _ = cursor_on(edit pool, ids[1], :sleeping)
+  before = pool
+  all = Range<Jobs> { tree: :sleeping }
+  expect pool.update_range(all, (edit job) => {
+    job.deadline += 100
+    if job.number == 5 { fail Stubborn { number: 5 } }
+  }) fails Stubborn { number: 5 }
+
+  expect deadlines(pool) == [10, 20, 20, 30, 40] and pool == before
+
+  expect pool.update_range(all, (edit job) => job.owner += 1) fails :no_such_group(
+    Int(Jobs.owned),
+    2,
+  )
+  expect numbers(pool, :owned, 0) == [1, 3, 5] and pool == before
 }
