@@ -27,6 +27,15 @@ type Trial<L: Sample + Layout of Equal> {
 }
 
 // `unused` fillers take the lowest slots, so that the trial's links need all of their bytes.
+fn Trial.new(take draw: Draw<L>, filler: L.Record, seed: u64, unused: Int) -> Trial<L> {
+  var pool = Pool<L>.new(u32(unused + room))
+  gone = pool.add(filler)
+  _ = pool.remove(gone)
+  for _ in 0..unused { _ = pool.add(filler) }
+
+  Trial { pool, model: Model.new(), draw, rng: random.new(seed), removed: [gone], cursors: Map() }
+}
+
 fn run_trial<L: Sample + Layout of Equal>(
   take draw: Draw<L>,
   filler: L.Record,
@@ -34,20 +43,7 @@ fn run_trial<L: Sample + Layout of Equal>(
   unused: Int,
   calls: Int,
 ) {
-  var pool = Pool<L>.new(u32(unused + room))
-  gone = pool.add(filler)
-  _ = pool.remove(gone)
-  for _ in 0..unused { _ = pool.add(filler) }
-
-  var trial = Trial {
-    pool,
-    model: Model.new(),
-    draw,
-    rng: random.new(seed),
-    removed: [gone],
-    cursors: Map(),
-  }
-
+  var trial = Trial<L>.new(draw, filler, seed, unused)
   for _ in 0..calls {
     trial.any_call()
     trial.compare()
@@ -102,6 +98,35 @@ test "a pool with 2-byte links agrees with the model" (seed: u64) { try_jobs(see
 test "a pool with 3-byte links agrees with the model" { try_jobs(1, 65_530, 3000) }
 test "parcels with 1-byte links agree with the model" (seed: u64) { try_parcels(seed, 0, 300) }
 test "parcels with wider links agree with the model" { try_parcels(1, each(250, 65_530), 3000) }
+
+test "ranges of a crowded pool of jobs agree with the model" (seed: u64) {
+  var trial = Trial<Jobs>.new(any_job, Job { number: 0 }, seed, 0)
+  for _ in 0..40 { trial.crowded_range_call() }
+}
+
+test "ranges of a crowded pool of parcels agree with the model" (seed: u64) {
+  var trial = Trial<Parcels>.new(any_parcel, Parcel { barcode: 0 }, seed, 0)
+  for _ in 0..40 { trial.crowded_range_call() }
+}
+
+// Other trials' ranges are short. This fills the collections first, and then looks at where every
+// cursor has ended up.
+fn Trial.crowded_range_call(edit self) {
+  for _ in 0..4 {
+    @add()
+    for _ in 0..3 { @join(leaving: none) }
+    @step_cursor()
+  }
+
+  @reopen_cursor()
+  @any_range_call()
+  @compare()
+  for number, cursor in @cursors {
+    var ahead = copy @pool, back = copy @pool, model = copy @model, other = copy @model
+    expect ahead.step_forward(cursor) == model.step(number, true)
+    expect back.step_backward(cursor) == other.step(number, false)
+  }
+}
 
 fn Trial.any_call(edit self) {
   match @rng.below(18) {
@@ -263,26 +288,13 @@ fn Trial.move_range(edit self) {
 
 data Objection {}
 
-// The model's trees can hold a key twice, so it takes the records one by one, and is judged last.
+// The model's trees can hold a key twice, so it can take the records one by one.
 fn Trial.update_range(edit self) {
   range = @any_range()
   ids = @model.members_in(range)
   records = ids.map(id => @model.records[id])
   revised = @any_revision_of(records)
-  var updated = copy @model, reasons = List<Refusal>()
-  for i, id in ids {
-    groupless = @model.collections_of(id)
-      .flat_map(to => @model.objections(revised[i], [], to, id))
-      .filter(reason => reason is :no_such_group(_, _))
-    if groupless.is_empty() { updated.set(id, revised[i]) }
-    reasons += groupless
-  }
-
-  for id in ids {
-    for to in updated.collections_of(id) {
-      reasons += updated.objections(updated.records[id], [], to, id)
-    }
-  }
+  reasons = @model.objections_to_all(ids, revised)
 
   // The edit usually gets through all the records.
   limit = @rng.below(8 * room)
@@ -301,7 +313,7 @@ fn Trial.update_range(edit self) {
   expect seen == records
   if not is_accepted { return }
   expect count == ids.size
-  @model = updated
+  for i, id in ids { @model.set(id, revised[i]) }
 }
 
 // Random values seldom fit several unique trees, so the records often trade the ones they have.

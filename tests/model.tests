@@ -97,6 +97,15 @@ pub fn Model.objections(self, record: L.Record, held: [L], to: L, id: Id<L>?) ->
   reasons
 }
 
+// All that would be wrong once these records had these values.
+pub fn Model.objections_to_all(self, ids: [Id<L>], records: [L.Record]) -> List<Refusal> {
+  var outcome = copy self
+  for i, id in ids { outcome.records[id] = records[i] }
+  ids.flat_map(id => {
+    @collections_of(id).flat_map(to => outcome.objections(outcome.records[id], [], to, id))
+  })
+}
+
 pub fn Model.is_bad_position(self, id: Id<L>, to: L, at: Position<L>) -> Bool {
   :before(neighbor) | :after(neighbor) = at else return false
   row = row_of(to, @records[id])

@@ -162,6 +162,20 @@ test "a range that moves into its own tree keeps its order, and a cursor goes be
   expect pool.current(cursor) is none and pool.step_forward(cursor) == ids[2]
 }
 
+test "moving a range into its own tree leaves a cursor where single moves would" {
+  var (pool, ids) = five_jobs()
+  id = ids[each(1..=5)]
+  cursor = cursor_on(edit pool, id, :sleeping)
+  if each(false, true) { _ = pool.remove(id) }
+  range = between(:sleeping, each(10, 20, 30), each(10, 20, 30))
+  var singly = copy pool
+  for (member, _) in pool.members_in(range) { singly.move(member, :sleeping, :sleeping) }
+  pool.move_range(range, :sleeping)
+  expect pool.members(:sleeping).list() == singly.members(:sleeping).list()
+  expect pool.current(cursor) == singly.current(cursor)
+  expect pool.step_forward(cursor) == singly.step_forward(cursor)
+}
+
 test "records whose keys change go after their new equals, in the range's order" {
   var (pool, _) = five_jobs()
   expect pool.update_range(between(:sleeping, 10, 20), (edit job) => job.deadline += 20) == 3
