@@ -65,40 +65,44 @@ pub fn Pool.move_range(edit self, range: Range<L>, to: L) -> ignorable Size fail
     return count
   }
 
-  @check_each_joins(range, to)
-  if to.kind() == :unique_tree { @check_keys_differ(range, to) }
-  @move_each(range, to)
+  first = @first_in(range)
+  count = @check_each_joins(range, first, to)
+  if to.kind() == :unique_tree { @check_keys_differ(range, first, count, to) }
+  @move_each(range, first, to)
+  count
 }
 
-fn Pool.check_each_joins(self, range: Range<L>, to: L) fails Refusal {
-  var slot = @first_in(range)
+// Returns how many records it checked.
+fn Pool.check_each_joins(self, range: Range<L>, first: Slot, to: L) -> Size fails Refusal {
+  var count: Size = 0, slot = first
   while slot != nil {
     @check_join(@id_of(slot), @record(slot), to, :back, leaving: range.tree)
+    count += 1
     slot = @neighbor_in(range, slot, forward)
   }
+
+  count
 }
 
 // Checks that no two of a range's records would have the same key in another tree.
-fn Pool.check_keys_differ(self, range: Range<L>, tree: L) fails Refusal {
-  var keys = Set<L.Key>(), slot = @first_in(range)
+fn Pool.check_keys_differ(self, range: Range<L>, first: Slot, count: Size, tree: L) fails Refusal {
+  var keys = Set<L.Key>(), slot = first
+  keys.reserve(count)
   while slot != nil {
     if not keys.add(tree.key(@record(slot))) { fail :duplicate_key(tree.number()) }
     slot = @neighbor_in(range, slot, forward)
   }
 }
 
-fn Pool.move_each(edit self, range: Range<L>, to: L) -> Size {
-  var count: Size = 0, slot = @first_in(range)
+fn Pool.move_each(edit self, range: Range<L>, first: Slot, to: L) {
+  var slot = first
   while slot != nil {
     next = @neighbor_in(range, slot, forward)
     record = @record(slot)
     @unlink(slot, record, range.tree)
     @link(slot, record, to, :back)
-    count += 1
     slot = next
   }
-
-  count
 }
 
 // Lets `change` edit a copy of each of a range's records, in order, and then stores them as `set`
