@@ -3,7 +3,15 @@
 
 pub module
 
-part cursors, linking, ranges, reading, updating, validity, proofs/changes, proofs/updates
+part cursors
+part linking
+part ranges
+part reading
+part updating
+part validity
+part proofs/changes
+part proofs/runs
+part proofs/updates
 
 import ./chains { Chain, Gap, Side, backward, beside, can_insert, forward, keeps_records, opposite }
 import ./layout { are_exclusive, group_of, is_plan_for, key_of, kind_of, number_of, plan, plan_of }

@@ -1,7 +1,7 @@
 // This file is only here for its proofs. It makes each call that changes a pool, on a layout with
 // each kind of collection, and then on any layout at all.
 
-import ./intrusive { Id, Kind, Layout, Pool, Position, Refusal }
+import ./intrusive { Id, Kind, Layout, Pool, Position, Range, Refusal }
 import ./layout { are_exclusive }
 import ./packed { is_lossless }
 import ./rules
@@ -126,6 +126,7 @@ pub fn call_each<L: Layout>(
   from: L,
   to: L,
   at: Position<L>,
+  range: Range<L>,
 ) fails Refusal {
   id = pool.add(record, collections)
   pool.join(id, to, at)
@@ -133,6 +134,7 @@ pub fn call_each<L: Layout>(
   pool.leave(id, from)
   rules.update_to(edit pool, id, record)
   _ = pool.remove(id)
+  _ = pool.count_in(range)
 }
 
 pub data Unsigned { a: u8, b: u16, c: u32, d: u64 }

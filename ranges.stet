@@ -33,8 +33,13 @@ pub RangeMembers<L> is Iterator {
 
 // Unlike `count`, this goes through the records.
 pub fn Pool.count_in(self, range: Range<L>) -> Size {
-  var count: Size = 0, slot = @first_in(range)
+  claim if @is_valid() { @has_size(range, result) }
+
+  first = @first_in(range)
+  var count: Size = 0, slot = first
   while slot != nil {
+    invariant if @is_valid() { @has_passed(range, first, count, slot) }
+
     count += 1
     slot = @neighbor_in(range, slot, forward)
   }
@@ -126,35 +131,60 @@ pub inline fn Pool.update_range<L: Layout, E>(
 }
 
 fn Pool.first_in(self, range: Range<L>) -> Slot {
-  @only_if_in(range, @find_gap(range.tree, key => range.starts_after(key)).next)
+  claim kind_of(range.tree) is :tree | :unique_tree
+  claim if @is_valid() { @starts_at(range, result) }
+
+  if not range.tree.kind().is_tree() { panic(not_a_tree) }
+  slot = match range.lower {
+    :unbounded => @chains[chain_named(range.tree, none)].ends[backward]
+    :included(key) => @gap_before(range.tree, key).next
+    :excluded(key) => @gap_after(range.tree, key).next
+  }
+
+  proof if @is_valid() { @a_range_starts_at_its_bound(range, slot) }
+  @only_if_in(range, slot)
 }
 
 fn Pool.last_in(self, range: Range<L>) -> Slot {
-  @only_if_in(range, @find_gap(range.tree, key => not range.ends_before(key)).previous)
+  if not range.tree.kind().is_tree() { panic(not_a_tree) }
+  slot = match range.upper {
+    :unbounded => @chains[chain_named(range.tree, none)].ends[forward]
+    :included(key) => @gap_after(range.tree, key).previous
+    :excluded(key) => @gap_before(range.tree, key).previous
+  }
+
+  @only_if_in(range, slot)
 }
 
 inline fn Pool.neighbor_in(self, range: Range<L>, slot: Slot, side: Side) -> Slot {
-  @only_if_in(range, @neighbor(slot, range.tree, side))
+  spec is_sound = @is_valid() and @covers(range, slot) and side == forward
+  claim if is_sound { @steps_to(range, slot, result) }
+
+  neighbor = @neighbor(slot, range.tree, side)
+  proof if is_sound { @a_range_has_no_gaps(range, slot, neighbor) }
+  @only_if_in(range, neighbor)
 }
 
 inline fn Pool.only_if_in(self, range: Range<L>, slot: Slot) -> Slot {
+  claim if @is_valid() and @is_nil_or_in_tree(slot, range.tree) {
+    result == @if_covered(range, slot)
+  }
+
   if slot != nil and range.has(@key_at(slot, range.tree)) { slot } else { nil }
 }
 
-inline fn Range.has(self, key: L.Key) -> Bool { not @starts_after(key) and not @ends_before(key) }
+inline fn Range.has(self, key: L.Key) -> Bool {
+  claim result == @admits(key)
 
-inline fn Range.starts_after(self, key: L.Key) -> Bool {
-  match @lower {
-    :unbounded => false
-    :included(bound) => key < bound
-    :excluded(bound) => key <= bound
+  meets_lower = match @lower {
+    :unbounded => true
+    :included(low) => low <= key
+    :excluded(low) => low < key
   }
-}
 
-inline fn Range.ends_before(self, key: L.Key) -> Bool {
-  match @upper {
-    :unbounded => false
-    :included(bound) => bound < key
-    :excluded(bound) => bound <= key
+  meets_lower and match @upper {
+    :unbounded => true
+    :included(high) => key <= high
+    :excluded(high) => key < high
   }
 }

@@ -3,6 +3,8 @@
 
 part of intrusive
 
+const not_a_tree = "only a tree can be searched by key"
+
 pub inline fn Pool.count(self, collection: L, group: Int? = none) -> Size {
   claim if @is_valid() { result == @order_of(collection, group).size() }
 
@@ -129,7 +131,7 @@ inline fn Pool.find_gap(self, tree: L, is_before: fn(L.Key) -> Bool) -> Gap {
     @filed_key(result.next, tree) is some(key) and not is_before(key)
   }
 
-  if not tree.kind().is_tree() { panic("only a tree can be searched by key") }
+  if not tree.kind().is_tree() { panic(not_a_tree) }
   chain = @chains[chain_named(tree, none)]
   fields = @fields_of(tree)
   proof if @can_search(tree) {

@@ -47,6 +47,29 @@ internal spec fn Pool.rank_of(self, id: Id<L>, collection: L) -> Int {
   @order_around(id.slot, collection).rank(id.slot)
 }
 
+internal spec fn Pool.is_in_range(self, id: Id<L>, range: Range<L>) -> Bool {
+  @holds(id) and @covers(range, id.slot)
+}
+
+spec fn Pool.covers(self, range: Range<L>, slot: Slot) -> Bool {
+  kind_of(range.tree) is :tree | :unique_tree
+    and @has_linked(slot, range.tree)
+    and @stored_key(slot, range.tree) is some(key)
+    and range.admits(key)
+}
+
+spec fn Range.admits(self, key: L.Key) -> Bool {
+  not (@lower is :included(low) | :excluded(low) and key < low)
+    and not (@upper is :included(high) | :excluded(high) and high < key)
+    and @lower != :excluded(key)
+    and @upper != :excluded(key)
+}
+
+// A range's records are next to each other in its tree, and there are this many.
+internal spec fn Pool.has_size(self, range: Range<L>, count: Int) -> Bool {
+  any first: Slot { @has_passed(range, first, count, nil) }
+}
+
 // Whether a collection has a place for a record with these values.
 internal spec fn Pool.admits(self, collection: L, record: L.Record) -> Bool {
   match kind_of(collection) {
