@@ -85,6 +85,23 @@ pub spec fn are_marked(slots: Slots, fields: Fields, members: Order) -> Bool {
   }
 }
 
+// Whatever has happened to one slot, each chain still has its other members in the same order.
+pub spec fn keeps_order(before: [Chain], after: [Chain], slot: Slot) -> Bool {
+  opaque
+
+  before.size == after.size and every chain in 0..before.size, one: Slot, other: Slot {
+    (was, now) = (before[chain].order(), after[chain].order())
+    if one != slot and other != slot and 0 <= was.rank(one) < was.rank(other) {
+      0 <= now.rank(one) < now.rank(other)
+    }
+  }
+}
+
+pub proof fn two_steps_keep_order(first: [Chain], second: [Chain], third: [Chain], slot: Slot) {
+  require keeps_order(first, second, slot), keeps_order(second, third, slot)
+  claim keeps_order(first, third, slot)
+}
+
 pub spec fn keeps_records(before: Slots, after: Slots) -> Bool {
   after.is_valid()
     and after.shape == before.shape

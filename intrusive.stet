@@ -13,7 +13,10 @@ part proofs/changes
 part proofs/runs
 part proofs/updates
 
-import ./chains { Chain, Gap, Side, backward, beside, can_insert, forward, keeps_records, opposite }
+import ./chains {
+  Chain, Gap, Side, backward, beside, can_insert, forward, keeps_order, keeps_records, opposite,
+  two_steps_keep_order,
+}
 import ./layout { are_exclusive, group_of, is_plan_for, key_of, kind_of, number_of, plan, plan_of }
 import ./lists
 import ./packed
@@ -218,18 +221,24 @@ pub fn Pool.remove(edit self, id: Id<L>) -> L.Record? {
   claim if was.is_valid() { identical(result, was.record_of(id)) }
   claim if was.is_valid() { @differs_only_at(id, was) and not @holds(id) }
   claim if was.is_valid() and was.holds(id) { @has_expired(id) }
+  claim if was.is_valid() { keeps_order(was.chains, @chains, id.slot) }
   claim if result is none { identical(self, was) } else { @size() == was.size() - 1 }
 
   record = try @get(id)
   for number in 0..L.count {
     invariant if was.is_valid() { @has_left_the_first(was, id.slot, number) }
+    invariant if was.is_valid() { keeps_order(was.chains, @chains, id.slot) }
 
     collection = L.with_number(number)
     prove if was.is_valid() and @has_linked(id.slot, collection) {
       @is_filed_by(id.slot, collection, record)
     }
 
-    if @is_linked(id.slot, collection) { @unlink(id.slot, record, collection) }
+    if @is_linked(id.slot, collection) {
+      spec before = @chains
+      @unlink(id.slot, record, collection)
+      proof if was.is_valid() { two_steps_keep_order(was.chains, before, @chains, id.slot) }
+    }
   }
 
   spec unlinked = self

@@ -129,6 +129,7 @@ inline fn Pool.is_linked(self, slot: Slot, collection: L) -> Bool {
 inline fn Pool.link(edit self, slot: Slot, record: L.Record, collection: L, at: Position<L>) {
   spec is_sound = (old self).can_link(slot, record, collection, at)
   claim if is_sound { @has_joined(old self, slot, record, collection) }
+  claim if is_sound { keeps_order(old @chains, @chains, slot) }
 
   fields = @fields_of(collection)
   chain = chain_for(collection, record)
@@ -180,6 +181,7 @@ inline fn Pool.unlink(edit self, slot: Slot, record: L.Record, collection: L) {
     and was.has_linked(slot, collection)
     and was.is_filed_by(slot, collection, record)
   claim if is_sound { @has_left(was, slot, collection) }
+  claim if is_sound { keeps_order(was.chains, @chains, slot) }
 
   fields = @fields_of(collection)
   chain = chain_for(collection, record)

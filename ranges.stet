@@ -49,14 +49,30 @@ pub fn Pool.count_in(self, range: Range<L>) -> Size {
 
 // Removes a range's records from the pool, and returns how many there were.
 pub fn Pool.remove_range(edit self, range: Range<L>) -> ignorable Size {
+  spec was = old self
+  claim if was.is_valid() { result == was.size() - @size() }
+  claim if was.is_valid() {
+    every id: Id<L> {
+      if was.is_in_range(id, range) { @has_expired(id) } else { @leaves_alone(id, was) }
+    }
+  }
+
   var count: Size = 0, slot = @first_in(range)
   while slot != nil {
+    invariant if was.is_valid() {
+      @has_removed_some(was, range) and @starts_at(range, slot) and count == was.size() - @size()
+    }
+
+    spec before = self
     next = @neighbor_in(range, slot, forward)
-    _ = @remove(@id_of(slot))
+    id = @id_of(slot)
+    _ = @remove(id)
+    proof if was.is_valid() { @removed_the_first(before, was, range, id, next) }
     count += 1
     slot = next
   }
 
+  proof if was.is_valid() { @removed_them_all(was, range) }
   count
 }
 

@@ -131,6 +131,12 @@ internal spec fn Pool.differs_only_at(self, id: Id<L>, was: Pool<L>) -> Bool {
     }
 }
 
+// The record has the values and the collections that it had, or the id still finds nothing.
+internal spec fn Pool.leaves_alone(self, id: Id<L>, was: Pool<L>) -> Bool {
+  identical(@record_of(id), was.record_of(id))
+    and every collection: L { @is_member(id, collection) == was.is_member(id, collection) }
+}
+
 spec fn Pool.has_position(
   self,
   slot: Slot,

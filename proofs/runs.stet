@@ -92,3 +92,59 @@ proof fn Pool.a_range_has_no_gaps(self, range: Range<L>, slot: Slot, next: Slot)
   @tree_has_its_members(range.tree)
   @keys_follow_ranks(range.tree)
 }
+
+spec fn Pool.id_at(self, slot: Slot) -> Id<L> {
+  Id { slot, generation: @slots.generations.at(slot) }
+}
+
+// Once a range's first record has left, it starts at what was the second.
+proof fn Pool.the_next_is_first(self, before: Pool<L>, range: Range<L>, id: Id<L>, next: Slot) {
+  require before.is_valid(), before.is_in_range(id, range), before.starts_at(range, id.slot)
+  require before.steps_to(range, id.slot, next), keeps_order(before.chains, @chains, id.slot)
+  require @differs_only_at(id, before), not @is_member(id, range.tree)
+  claim @starts_at(range, next)
+
+  prove every slot: Slot {
+    @covers(range, slot) == (slot != id.slot and before.covers(range, slot))
+  } by {
+    prove @id_at(slot) == id or @leaves_alone(@id_at(slot), before)
+    prove before.id_at(slot) == id or @leaves_alone(before.id_at(slot), before)
+  }
+
+  @tree_has_its_members(range.tree)
+  before.tree_has_its_members(range.tree)
+  unfold keeps_order(before.chains, @chains, id.slot)
+}
+
+spec fn Pool.has_removed_some(self, was: Pool<L>, range: Range<L>) -> Bool {
+  @is_valid() and @revives_no_id(was) and every id: Id<L> {
+    @leaves_alone(id, was) or (was.is_in_range(id, range) and @has_expired(id))
+  }
+}
+
+proof fn Pool.removed_the_first(
+  self,
+  before: Pool<L>,
+  was: Pool<L>,
+  range: Range<L>,
+  id: Id<L>,
+  next: Slot,
+) {
+  require before.has_removed_some(was, range), before.is_in_range(id, range)
+  require before.starts_at(range, id.slot), before.steps_to(range, id.slot, next)
+  require @differs_only_at(id, before), @has_expired(id), @revives_no_id(before)
+  require keeps_order(before.chains, @chains, id.slot)
+  claim @has_removed_some(was, range) and @starts_at(range, next)
+
+  @the_next_is_first(before, range, id, next)
+  prove was.is_in_range(id, range)
+}
+
+proof fn Pool.removed_them_all(self, was: Pool<L>, range: Range<L>) {
+  require @has_removed_some(was, range), @starts_at(range, nil)
+  claim every id: Id<L> {
+    if was.is_in_range(id, range) { @has_expired(id) }
+  } by {
+    prove not @is_behind(range, id.slot, nil)
+  }
+}
