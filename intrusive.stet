@@ -10,7 +10,7 @@ part reading
 part updating
 part validity
 part proofs/changes
-part proofs/runs
+part proofs/moves, proofs/runs
 part proofs/updates
 
 import ./chains {

@@ -135,6 +135,7 @@ pub fn call_each<L: Layout>(
   rules.update_to(edit pool, id, record)
   _ = pool.remove(id)
   _ = pool.count_in(range)
+  pool.move_range(range, to)
   pool.remove_range(range)
 }
 

@@ -79,6 +79,21 @@ pub fn Pool.remove_range(edit self, range: Range<L>) -> ignorable Size {
 // Moves a range's records out of its tree and into a collection, as `move` would one by one, and
 // returns how many there were. If any of them is refused, none moves.
 pub fn Pool.move_range(edit self, range: Range<L>, to: L) -> ignorable Size fails Refusal {
+  spec was = old self
+  claim if fails { identical(self, was) }
+  claim if was.is_valid() { succeeds == was.can_move_range(range, to) }
+  claim if was.is_valid() and succeeds {
+    was.has_size(range, result) and every id: Id<L> {
+      if was.is_in_range(id, range) {
+        identical(@record_of(id), was.record_of(id)) and every c: L {
+          @is_member(id, c) == (c == to or (c != range.tree and was.is_member(id, c)))
+        }
+      } else {
+        @leaves_alone(id, was)
+      }
+    }
+  }
+
   // Each record would go after its equals, so they'd all end up in the order that they have now.
   if to == range.tree {
     count = @count_in(range)
@@ -95,8 +110,16 @@ pub fn Pool.move_range(edit self, range: Range<L>, to: L) -> ignorable Size fail
 
 // Returns how many records it checked.
 fn Pool.check_each_joins(self, range: Range<L>, first: Slot, to: L) -> Size fails Refusal {
+  spec is_sound = @is_valid() and @starts_at(range, first)
+  claim if is_sound { succeeds == @can_each_join(range, to, nil) }
+  claim if is_sound and succeeds { @has_size(range, result) }
+
   var count: Size = 0, slot = first
   while slot != nil {
+    invariant if is_sound {
+      @has_passed(range, first, count, slot) and @can_each_join(range, to, slot)
+    }
+
     @check_join(@id_of(slot), @record(slot), to, :back, leaving: range.tree)
     count += 1
     slot = @neighbor_in(range, slot, forward)
@@ -107,21 +130,41 @@ fn Pool.check_each_joins(self, range: Range<L>, first: Slot, to: L) -> Size fail
 
 // Checks that no two of a range's records would have the same key in another tree.
 fn Pool.check_keys_differ(self, range: Range<L>, first: Slot, count: Size, tree: L) fails Refusal {
+  spec is_sound = @is_valid() and @starts_at(range, first) and kind_of(tree) == :unique_tree
+  claim if is_sound { succeeds == @keys_differ(range, tree, nil) }
+
   var keys = Set<L.Key>(), slot = first
   keys.reserve(count)
   while slot != nil {
-    if not keys.add(tree.key(@record(slot))) { fail :duplicate_key(tree.number()) }
+    invariant if is_sound { @has_seen_keys(range, tree, slot, keys) }
+
+    key = tree.key(@record(slot))
+    prove if is_sound { @stored_key(slot, tree) == key }
+    if not keys.add(key) { fail :duplicate_key(tree.number()) }
     slot = @neighbor_in(range, slot, forward)
   }
 }
 
 fn Pool.move_each(edit self, range: Range<L>, first: Slot, to: L) {
+  spec move = RangeMove { was: old self, range, to }
+  spec is_sound = move.is_allowed() and move.was.starts_at(range, first)
+  claim if is_sound { move.has_reached(self, nil) }
+
   var slot = first
   while slot != nil {
+    invariant if is_sound { move.has_reached(self, slot) }
+
+    spec before = self
     next = @neighbor_in(range, slot, forward)
     record = @record(slot)
     @unlink(slot, record, range.tree)
+    spec unlinked = self
+    proof if is_sound { move.can_link_the_first(before, self, slot, record) }
     @link(slot, record, to, :back)
+    proof if is_sound {
+      move.linking_advances(before, unlinked, self, slot, record, next)
+    }
+
     slot = next
   }
 }

@@ -97,6 +97,28 @@ internal spec fn Pool.can_join(
       }))
 }
 
+// Each record could move by itself, and no two would bring a unique tree the same key.
+internal spec fn Pool.can_move_range(self, range: Range<L>, to: L) -> Bool {
+  to == range.tree
+    or (@can_each_join(range, to, nil)
+      and (kind_of(to) != :unique_tree or @keys_differ(range, to, nil)))
+}
+
+// These two are about the records of a range that come before `limit`, or all of them if it's nil.
+spec fn Pool.can_each_join(self, range: Range<L>, to: L, limit: Slot) -> Bool {
+  every slot: Slot {
+    if @is_behind(range, slot, limit) { @can_join(@id_at(slot), to, :back, leaving: range.tree) }
+  }
+}
+
+spec fn Pool.keys_differ(self, range: Range<L>, tree: L, limit: Slot) -> Bool {
+  every one: Slot, other: Slot {
+    if one != other and @is_behind(range, one, limit) and @is_behind(range, other, limit) {
+      @stored_key(one, tree) != @stored_key(other, tree)
+    }
+  }
+}
+
 internal spec fn Pool.can_add(self, record: L.Record, collections: [L]) -> Bool {
   (every collection in collections { @admits(collection, record) })
     and every i, collection in collections {
