@@ -9,7 +9,7 @@ part ranges
 part reading
 part updating
 part validity
-part proofs/changes
+part proofs/batches, proofs/changes
 part proofs/moves, proofs/runs
 part proofs/updates
 

@@ -74,6 +74,34 @@ pub fn postpone(edit pool: Pool<Jobs>, id: Id<Jobs>, limit: Int) fails Refusal |
   })
 }
 
+// `update_range` too is only proved for the closures that it's given. Each job of the range is put
+// off exactly once, even if that takes it further into the range.
+pub fn postpone_range(edit pool: Pool<Jobs>, range: Range<Jobs>) fails Refusal {
+  spec was = old pool
+  claim every id: Id<Jobs> {
+    if was.is_valid() and succeeds and was.record_of(id) is some(before) {
+      pool.record_of(id) is some(after)
+        and (after.number, after.owner) == (before.number, before.owner)
+        and after.deadline == before.deadline + if was.is_in_range(id, range) { 5 } else { 0 }
+    }
+  }
+
+  pool.update_range(range, (edit job) => job.deadline += 5)
+}
+
+// This closure keeps a count of its own, and may fail partway through the range.
+pub fn renumber_range(edit pool: Pool<Jobs>, range: Range<Jobs>, limit: Int)
+    fails Refusal | TooLate {
+  claim if fails { identical(pool, old pool) }
+
+  var next: u32 = 0
+  pool.update_range(range, (edit job) => {
+    job.number = next
+    next += 1
+    if job.deadline > limit { fail TooLate {} }
+  })
+}
+
 spec fn shares_links(collection: Jobs) -> Bool { collection is :ready | :blocked | :sleeping }
 
 // These are the three ways into a collection. None lets a record into two that share links.
@@ -136,6 +164,7 @@ pub fn call_each<L: Layout>(
   _ = pool.remove(id)
   _ = pool.count_in(range)
   pool.move_range(range, to)
+  pool.update_range(range, (edit values) => values = record)
   pool.remove_range(range)
 }
 

@@ -177,16 +177,46 @@ pub inline fn Pool.update_range<L: Layout, E>(
   range: Range<L>,
   change: fn(edit L.Record) fails E,
 ) -> ignorable Size fails Refusal | E {
-  var revisions = List<Revision<L>>(), slot = @first_in(range)
-  while slot != nil {
+  spec was = old self
+  claim if fails { identical(self, was) }
+  claim if was.is_valid() and succeeds {
+    was.has_size(range, result)
+      and (every id: Id<L> { was.is_in_range(id, range) or @leaves_alone(id, was) })
+      and every id: Id<L>, c: L { @is_member(id, c) == was.is_member(id, c) }
+  }
+
+  targets = @slots_in(range)
+  records = targets.map(slot => {
     var record = @record(slot)
     change(edit record)
-    revisions.push(Revision { slot, record })
+    record
+  })
+
+  @set_all(targets, records)
+  proof if was.is_valid() {
+    Batch { was, targets, records }.gives_each_its_own(self, range)
+  }
+
+  targets.size
+}
+
+fn Pool.slots_in(self, range: Range<L>) -> List<Slot> {
+  claim if @is_valid() {
+    @has_size(range, result.size) and @lists_those_behind(range, nil, result)
+  }
+
+  first = @first_in(range)
+  var found = List<Slot>(), slot = first
+  while slot != nil {
+    invariant if @is_valid() {
+      @has_passed(range, first, found.size, slot) and @lists_those_behind(range, slot, found)
+    }
+
+    found.push(slot)
     slot = @neighbor_in(range, slot, forward)
   }
 
-  @set_all(revisions)
-  revisions.size
+  found
 }
 
 fn Pool.first_in(self, range: Range<L>) -> Slot {

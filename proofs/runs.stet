@@ -40,6 +40,13 @@ spec fn Pool.has_passed(self, range: Range<L>, first: Slot, count: Int, slot: Sl
     }
 }
 
+spec fn Pool.lists_those_behind(self, range: Range<L>, slot: Slot, found: [Slot]) -> Bool {
+  (every other: Slot { found.has(other) == @is_behind(range, other, slot) })
+    and every i in 0..found.size, j in 0..i {
+      @rank_in(range, found[j]) < @rank_in(range, found[i])
+    }
+}
+
 spec fn Pool.is_nil_or_in_tree(self, slot: Slot, tree: L) -> Bool {
   kind_of(tree) is :tree | :unique_tree and (slot == nil or @has_linked(slot, tree))
 }
