@@ -152,7 +152,7 @@ fn Pool.move_cursors_past(
 }
 
 // Leaves the cursors as they'd be if each record of a range had left its tree and joined it again.
-fn Pool.move_cursors_before_equals(edit self, range: Range<L>) {
+internal fn Pool.move_cursors_before_equals(edit self, range: Range<L>) {
   for index in @open_marks {
     mark = @marks[index] else panic("its cursor is open")
     if mark.collection != range.tree { continue }

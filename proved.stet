@@ -53,6 +53,40 @@ pub fn apply(edit pool: Pool<Jobs>, change: Change) fails Refusal {
   }
 }
 
+pub fn read_and_remove(edit pool: Pool<Jobs>, range: Range<Jobs>) -> Int {
+  claim never allocates
+
+  var count = pool.count_in(range)
+  for _ in pool.members_in(range) { count += 1 }
+  for _ in pool.reversed_members_in(range) { count += 1 }
+  count + pool.remove_range(range)
+}
+
+// The check on allocation can't tell one kind of collection from another. So this has each step of
+// `move_range` but the one for a unique tree.
+pub fn take_the_steps_of_a_move(edit pool: Pool<Jobs>, range: Range<Jobs>, to: Jobs) fails Refusal {
+  claim never allocates
+
+  pool.move_cursors_before_equals(range)
+  first = pool.first_in(range)
+  _ = pool.check_each_joins(range, first, to)
+  pool.move_each(range, first, to)
+}
+
+// No job is woken early, and none that's due is left asleep.
+pub fn wake(edit pool: Pool<Jobs>, now: Int) fails Refusal {
+  spec was = old pool
+  claim every id: Id<Jobs> {
+    if was.is_valid() and was.is_member(id, :sleeping) and was.record_of(id) is some(job) {
+      succeeds
+        and pool.is_member(id, :ready) == (job.deadline <= now)
+        and pool.is_member(id, :sleeping) == (job.deadline > now)
+    }
+  }
+
+  pool.move_range(Range { tree: :sleeping, upper: :included(now) }, :ready)
+}
+
 pub data TooLate {}
 
 // `update` is only proved for the closures that it's given, so this one reads, writes and may then

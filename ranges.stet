@@ -109,7 +109,7 @@ pub fn Pool.move_range(edit self, range: Range<L>, to: L) -> ignorable Size fail
 }
 
 // Returns how many records it checked.
-fn Pool.check_each_joins(self, range: Range<L>, first: Slot, to: L) -> Size fails Refusal {
+internal fn Pool.check_each_joins(self, range: Range<L>, first: Slot, to: L) -> Size fails Refusal {
   spec is_sound = @is_valid() and @starts_at(range, first)
   claim if is_sound { succeeds == @can_each_join(range, to, nil) }
   claim if is_sound and succeeds { @has_size(range, result) }
@@ -145,7 +145,7 @@ fn Pool.check_keys_differ(self, range: Range<L>, first: Slot, count: Size, tree:
   }
 }
 
-fn Pool.move_each(edit self, range: Range<L>, first: Slot, to: L) {
+internal fn Pool.move_each(edit self, range: Range<L>, first: Slot, to: L) {
   spec move = RangeMove { was: old self, range, to }
   spec is_sound = move.is_allowed() and move.was.starts_at(range, first)
   claim if is_sound { move.has_reached(self, nil) }
@@ -219,7 +219,7 @@ fn Pool.slots_in(self, range: Range<L>) -> List<Slot> {
   found
 }
 
-fn Pool.first_in(self, range: Range<L>) -> Slot {
+internal fn Pool.first_in(self, range: Range<L>) -> Slot {
   claim kind_of(range.tree) is :tree | :unique_tree
   claim if @is_valid() { @starts_at(range, result) }
 

@@ -14,7 +14,7 @@ rm -f src/main.tests
 stet add "$package" acme/intrusive
 
 cat > src/main.stet <<'END'
-import acme/intrusive { Id, Kind, Layout, Pool }
+import acme/intrusive { Id, Kind, Layout, Pool, Range }
 
 type Percent = u8 where it <= 100
 type Stage = packed | sent(u16) | lost(u32, Bool)
@@ -64,7 +64,11 @@ fn deliver(edit pool: Pool<Parcels>, parcel: Parcel) -> Int {
   pool.update(id, (edit values) => values.van = 1)
   pool.leave(id, :by_due)
   pool.walk(:loaded, 1, (edit parcels, other) => _ = parcels.remove(other))
-  1 + pool.count(:late) + Int(pool.first(:late) == pool.next(id, :late))
+  due = Range<Parcels> { tree: :by_due, upper: :included((parcel.due, 0)) }
+  pool.update_range(due, (edit values) => values.due += 1h)
+  pool.move_range(due, :late)
+  pool.remove_range(due)
+  1 + pool.count_in(due) + pool.count(:late) + Int(pool.first(:late) == pool.next(id, :late))
 }
 
 fn main() {
