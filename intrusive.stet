@@ -227,6 +227,8 @@ pub fn Pool.remove(edit self, id: Id<L>) -> L.Record? {
   record = try @get(id)
   for number in 0..L.count {
     invariant if was.is_valid() { @has_left_the_first(was, id.slot, number) }
+
+    // `remove_range` relies on this to go on from the record's neighbor.
     invariant if was.is_valid() { keeps_order(was.chains, @chains, id.slot) }
 
     collection = L.with_number(number)

@@ -60,16 +60,6 @@ spec fn Batch.has_groups(self, collection: L, count: Int) -> Bool {
 proof fn Batch.only_targets_need_groups(self, collection: L) {
   require @is_sound(), kind_of(collection) is :lists(_)
   claim @fits(collection) == @has_groups(collection, @targets.size)
-
-  prove every i, slot in @targets { @index_of(slot) == i }
-  prove every slot: Slot {
-    if @was.has_linked(slot, collection) {
-      has_a_group(collection, @was.slots.record_at<L.Record>(slot))
-    }
-  } by {
-    unfold plan_of<L>().owns(number_of(collection), @was.home(slot, collection))
-    if @was.slots.record_at<L.Record>(slot) is some(record) { unfold group_of(collection, record) }
-  }
 }
 
 // Whether a slot is one of the first `count` targets, and changes its key in a tree that it's in.
@@ -171,8 +161,6 @@ proof fn Batch.storing_advances(self, before: Pool<L>, now: Pool<L>, i: Size) {
   require @is_sound(), i < @targets.size, @has_stored(before, i)
   require now.has_rewritten(before, @targets[i], @records[i])
   claim @has_stored(now, i + 1)
-
-  prove every slot: Slot { (@index_of(slot) == i) == (slot == @targets[i]) }
 }
 
 // This is in terms of ids, for a caller who knows what its closure made of each target.
@@ -232,9 +220,6 @@ proof fn Pool.listing_makes_up_for_leaving(
   require @threads().differs_by(before.threads(), slot, number_of(collection), joins: false)
   require displaced == earlier + [(slot, collection)]
   claim @lacks(displaced, 0) and @belongs_alike(displaced, before, earlier)
-
-  prove displaced[earlier.size] == (slot, collection)
-  prove every i, pair in earlier { displaced[i] == pair }
 }
 
 // In the collections with lower numbers than this, the new values wouldn't misplace the record.
@@ -339,7 +324,7 @@ proof fn Pool.can_link_the_displaced(
     if @has_linked(other, c) { was.belongs(other, c, displaced, 0) }
   }
 
-  prove @admits(collection, record) by { unfold key_of(collection, record) }
+  prove @admits(collection, record)
   @rivals_have_names(slot, collection)
 }
 

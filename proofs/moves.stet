@@ -52,8 +52,6 @@ proof fn RangeMove.can_link_the_first(
 
   prove @was.is_behind(@range, slot, nil)
   prove @was.can_join(id, @to, :back, @range.tree)
-  unfold @was.can_join(id, @to, :back, @range.tree)
-  prove every c: L { before.has_linked(slot, c) == @was.has_linked(slot, c) }
 
   // The tree's new keys came from other records of the range.
   prove before.admits(@to, record) by {
@@ -64,7 +62,6 @@ proof fn RangeMove.can_link_the_first(
     }
   }
 
-  unfold before.can_join(id, @to, :back, @range.tree)
   now.leaving_makes_room(before, id, record, @range.tree, @to, :back)
 }
 

@@ -144,14 +144,11 @@ proof fn Pool.removed_the_first(
   claim @has_removed_some(was, range) and @starts_at(range, next)
 
   @the_next_is_first(before, range, id, next)
-  prove was.is_in_range(id, range)
 }
 
 proof fn Pool.removed_them_all(self, was: Pool<L>, range: Range<L>) {
   require @has_removed_some(was, range), @starts_at(range, nil)
   claim every id: Id<L> {
     if was.is_in_range(id, range) { @has_expired(id) }
-  } by {
-    prove not @is_behind(range, id.slot, nil)
   }
 }
