@@ -65,7 +65,6 @@ pub fn read_and_remove(edit pool: Pool<Jobs>, range: Range<Jobs>) -> Int {
 // The check on allocation can't tell one kind of collection from another. So this has each step of
 // `move_range` but the one for a unique tree.
 pub fn take_the_steps_of_a_move(edit pool: Pool<Jobs>, range: Range<Jobs>, to: Jobs) fails Refusal {
-  require to != range.tree, to != :by_number
   claim never allocates
 
   pool.move_cursors_before_equals(range)

@@ -147,11 +147,7 @@ fn Pool.check_keys_differ(self, range: Range<L>, first: Slot, count: Size, tree:
 
 internal fn Pool.move_each(edit self, range: Range<L>, first: Slot, to: L) {
   spec move = RangeMove { was: old self, range, to }
-  spec is_sound = move.was.is_valid()
-  proved require if @is_valid() {
-    to != range.tree and @can_move_range(range, to) and @starts_at(range, first)
-  }
-
+  spec is_sound = move.is_allowed() and move.was.starts_at(range, first)
   claim if is_sound { move.has_reached(self, nil) }
 
   var slot = first
