@@ -1,7 +1,7 @@
 # Notes
 
 ## Open questions about the spec
-None.
+- Should emptying a pool send its open cursors back to the start? The ticket says that the pool is then "as good as new", and doesn't mention cursors. Rule 5 says that they keep their places, so they do. A cursor that was at key 20 of a tree has the next batch's smaller keys behind it. To see the whole batch, open a new cursor.
 
 ## Rules that must always hold
 1. A record is never in two collections that share link bytes.
@@ -13,6 +13,8 @@ None.
 7. Once a pool is made, its records and links need no more memory. Only changing a range, or moving one into a unique tree, borrows some, in proportion to the range and until the call returns.
 8. A range call acts exactly once on each record whose key was in the range when the call began, and on no other.
 9. A range call that's refused, or whose edit fails, leaves every record, collection and cursor as it was.
+10. An emptied pool has no record, in a collection or outside one, and has room for its whole capacity. Its records count as removed, so rules 2 and 5 hold for them.
+11. Emptying a pool allocates nothing.
 
 ## Other rules
 - Exclusion goes by the declaration. Two exclusive collections never hold the same record, even if their links happen not to overlap.
@@ -26,7 +28,7 @@ None.
 - A range that's moved into its own tree keeps its order. As after single moves, a cursor in it is left with no current record, in front of all the records that have its key.
 - Changing a range runs all the edits before it checks any result. So if an edit fails, the caller gets that failure, even if an earlier result would have been refused.
 - Opening a cursor may allocate.
-- `==` compares two pools' memory, so pools with the same records and collections may be unequal.
+- `==` compares two pools' memory, so pools with the same records and collections may be unequal. An emptied pool that has ever held a record isn't equal to a new one.
 - If a call could be refused for several reasons, it gives one of them.
 - A layout that has a tree but no `key`, or a `:lists(n)` but no `group`, panics when a record first joins that collection.
 - A record with an array of size 0, or a field that its Packed line skips, is refused when the program is built.
