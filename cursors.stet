@@ -126,6 +126,20 @@ fn Pool.move_cursors_off(edit self, slot: Slot, collection: L, chain: Int, key: 
   }
 }
 
+// Called just before the pool is emptied, while the records' keys can still be read.
+fn Pool.move_cursors_off_all(edit self) {
+  for index in @open_marks {
+    mark = @marks[index] else panic("its cursor is open")
+    kept_key = match mark.place {
+      :unstarted => continue
+      :on(slot) => key_if_tree(mark.collection, @record(slot))
+      :vacated(_, own_key) => own_key
+    }
+
+    @marks[index] = Mark { ..mark, place: :vacated(nil, kept_key) }
+  }
+}
+
 // Called just after a record is linked. If it went into a gap where a cursor is, this decides which
 // of them comes first.
 fn Pool.move_cursors_past(

@@ -255,6 +255,16 @@ pub fn Pool.remove(edit self, id: Id<L>) -> L.Record? {
   record
 }
 
+// Removes every record, and returns how many there were. Old ids and open cursors are left as
+// `remove` would leave them.
+pub fn Pool.clear(edit self) -> ignorable Size {
+  count = @size()
+  @move_cursors_off_all()
+  @slots.clear()
+  @chains.fill(Chain.empty())
+  count
+}
+
 // Goes through the ids of all the records, in no particular order.
 pub fn Pool.ids(self) -> Ids<L> { Ids { pool: self, last_seen: nil } }
 

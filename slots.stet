@@ -86,7 +86,8 @@ pub type Slots {
   pub readonly stride: Offset,
   links_at: Offset,
   record_at: Offset,
-  // The slots above this one have never been used, so they aren't in the vacant chain.
+  // The slots above this one haven't been used since `new` or `clear`, so they aren't in the vacant
+  // chain.
   pub readonly highest_used: Slot = nil,
   first_vacant: Slot = nil,
   vacant: ProofOnly<Order> = proof_only(Order.empty()),
@@ -249,6 +250,27 @@ pub inline fn Slots.vacate(edit self, slot: Slot) {
   @first_vacant = slot
   @vacant = proof_only(@vacant.with_member(slot, 0))
   @size -= 1
+}
+
+// Vacates every slot, whatever collections it's in. Generations go on from where they were, or old
+// ids would find the next records.
+pub fn Slots.clear(edit self) {
+  for below in 0..@highest_used {
+    slot = below + 1
+    if @is_filled(slot) {
+      @clear_states(slot)
+      @advance_generation(slot)
+    }
+  }
+
+  @size = 0
+  @highest_used = nil
+  @first_vacant = nil
+}
+
+inline fn Slots.clear_states(edit self, slot: Slot) {
+  at = @start(slot)
+  @bytes[at + states_at..at + @links_at].fill(0)
 }
 
 pub spec fn Slots.record_at<R: Packed>(self, slot: Slot) -> R? { unpacked<R>(@records.at(slot)) }
