@@ -44,14 +44,17 @@ fn run_trial<L: Sample + Layout of Equal>(
   calls: Int,
 ) {
   var trial = Trial<L>.new(draw, filler, seed, unused)
+  trial.run(unused, calls)
+}
+
+fn Trial.run(edit self, unused: Int, calls: Int) {
   for _ in 0..calls {
-    trial.any_call()
-    trial.compare()
-    expect trial.pool.size() == unused + trial.model.records.size
+    @any_call()
+    @compare()
+    expect @pool.size() == unused + @model.records.size
     if unused == 0 {
-      ids = trial.pool.ids().list()
-      expect ids.size == trial.model.records.size
-        and Set.of(ids) == Set.of(trial.model.records.keys())
+      ids = @pool.ids().list()
+      expect ids.size == @model.records.size and Set.of(ids) == Set.of(@model.records.keys())
     }
   }
 }
@@ -109,6 +112,42 @@ test "ranges of a crowded pool of parcels agree with the model" (seed: u64) {
   for _ in 0..40 { trial.crowded_range_call() }
 }
 
+test "batches of jobs agree with the model" (seed: u64) {
+  run_batches<Jobs>(any_job, Job { number: 0 }, seed, 0)
+}
+
+test "batches of parcels agree with the model" (seed: u64) {
+  run_batches<Parcels>(any_parcel, Parcel { barcode: 0 }, seed, 0)
+}
+
+test "batches with wider links agree with the model" {
+  run_batches<Parcels>(any_parcel, Parcel { barcode: 0 }, 1, each(250, 65_530))
+}
+
+// Empties the pool between batches of random calls. Cursors and old ids are kept for the next one.
+fn run_batches<L: Sample + Layout of Equal>(
+  take draw: Draw<L>,
+  filler: L.Record,
+  seed: u64,
+  unused: Int,
+) {
+  var trial = Trial<L>.new(draw, filler, seed, unused)
+  for _ in 0..6 {
+    for _ in 0..trial.rng.below(4 * room) { trial.add() }
+    trial.compare_steps()
+    for _ in 0..cursor_count { trial.reopen_cursor() }
+    trial.run(unused, trial.rng.below(50))
+
+    ids = trial.model.records.keys()
+    expect trial.pool.clear() == unused + ids.size
+    trial.model.clear()
+    trial.removed += ids
+    trial.compare()
+    trial.compare_steps()
+    for _ in 0..unused { _ = trial.pool.add(filler) }
+  }
+}
+
 // Other trials' ranges are short. This fills the collections first, and then looks at where every
 // cursor has ended up.
 fn Trial.crowded_range_call(edit self) {
@@ -121,6 +160,11 @@ fn Trial.crowded_range_call(edit self) {
   @reopen_cursor()
   @any_range_call()
   @compare()
+  @compare_steps()
+}
+
+// Looks at where each cursor would go next, in both directions.
+fn Trial.compare_steps(self) {
   for number, cursor in @cursors {
     var ahead = copy @pool, back = copy @pool, model = copy @model, other = copy @model
     expect ahead.step_forward(cursor) == model.step(number, true)

@@ -153,6 +153,10 @@ pub fn Model.remove(edit self, id: Id<L>) -> L.Record? {
   @records.swap_remove(id)
 }
 
+pub fn Model.clear(edit self) {
+  for id in @records.keys() { _ = @remove(id) }
+}
+
 pub fn Model.set(edit self, id: Id<L>, record: L.Record) {
   was = @records[id]
   moved = @collections_of(id)
