@@ -49,4 +49,11 @@ fn main() {
   }
 
   check(expected == capacity - 2000 and pool.size() == capacity - 1000, "the number of records")
+
+  // The next batch takes every slot again, and none is still in a collection.
+  check(pool.clear() == capacity - 1000, "the number that were emptied")
+  for number in 0..capacity {
+    id = pool.add(u32(number))
+    check(not pool.is_in(id, :queue) and not pool.is_in(id, :sorted), "the next batch")
+  }
 }
