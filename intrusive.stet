@@ -258,10 +258,23 @@ pub fn Pool.remove(edit self, id: Id<L>) -> L.Record? {
 // Removes every record, and returns how many there were. Old ids and open cursors are left as
 // `remove` would leave them.
 pub fn Pool.clear(edit self) -> ignorable Size {
+  spec was = old self
+  claim result == was.size() and @size() == 0
+  claim @capacity() == was.capacity()
+  claim @link_width() == was.link_width() and @slot_size() == was.slot_size()
+  claim if was.is_valid() {
+    @is_valid() and every id: Id<L> { not @holds(id) }
+  }
+
+  claim every id: Id<L> {
+    if was.is_valid() and was.holds(id) { @has_expired(id) }
+  }
+
   count = @size()
   @move_cursors_off_all()
   @slots.clear()
   @chains.fill(Chain.empty())
+  proof if was.is_valid() { threads.empty_chains_are_right(@threads()) }
   count
 }
 

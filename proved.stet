@@ -37,6 +37,7 @@ pub type Change =
   | leave(Id<Jobs>, Jobs)
   | set(Id<Jobs>, Job)
   | renumber(Id<Jobs>, u32)
+  | clear
 
 pub fn apply(edit pool: Pool<Jobs>, change: Change) fails Refusal {
   claim never allocates
@@ -50,6 +51,7 @@ pub fn apply(edit pool: Pool<Jobs>, change: Change) fails Refusal {
     :leave(id, from) => pool.leave(id, from)
     :set(id, job) => pool.set(id, job)
     :renumber(id, number) => pool.update(id, (edit job) => job.number = number)
+    :clear => pool.clear()
   }
 }
 
@@ -200,6 +202,8 @@ pub fn call_each<L: Layout>(
   pool.move_range(range, to)
   pool.update_range(range, (edit values) => values = record)
   pool.remove_range(range)
+  pool.clear()
+  rules.replace_all(edit pool, [record])
 }
 
 pub data Unsigned { a: u8, b: u16, c: u32, d: u64 }

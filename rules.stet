@@ -163,3 +163,36 @@ pub fn update_to<L: Layout>(edit pool: Pool<L>, id: Id<L>, record: L.Record) fai
 
   pool.update(id, (edit values) => values = record)
 }
+
+// `clear` claims that the pool has no record. Then each collection is empty, and each key is free.
+pub proof fn an_emptied_pool_has_no_members<L: Layout>(
+  pool: Pool<L>,
+  id: Id<L>,
+  collection: L,
+  group: Int?,
+  first: Id<L>?,
+  key: L.Key,
+) {
+  require pool.is_valid(), every other: Id<L> { not pool.holds(other) }
+  require pool.first(collection, group) == first
+
+  claim not pool.has(id) and not pool.is_in(id, collection)
+  claim first is none and pool.last(collection, group) is none
+  claim pool.count(collection, group) == 0
+  claim pool.find(collection, key) is none
+}
+
+// An emptied pool has room for its whole capacity, and no more.
+pub fn replace_all<L: Layout>(edit pool: Pool<L>, records: [L.Record]) fails Refusal {
+  spec was = old pool
+  claim if was.is_valid() { succeeds == (records.size <= was.capacity()) }
+
+  pool.clear()
+  for i, record in records {
+    invariant if was.is_valid() {
+      pool.is_valid() and pool.capacity() == was.capacity() and pool.size() == i <= was.capacity()
+    }
+
+    _ = pool.add(record)
+  }
+}

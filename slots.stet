@@ -255,7 +255,17 @@ pub inline fn Slots.vacate(edit self, slot: Slot) {
 // Vacates every slot, whatever collections it's in. Generations go on from where they were, or old
 // ids would find the next records.
 pub fn Slots.clear(edit self) {
+  spec was = old self
+  claim if was.is_valid() { @is_valid() and @has_cleared(was, was.highest_used) }
+  claim if was.is_valid() {
+    every slot: Slot { not @holds(slot) }
+  }
+
+  claim @size == 0
+
   for below in 0..@highest_used {
+    invariant if was.is_valid() { @matches_tables() and @has_cleared(was, below) }
+
     slot = below + 1
     if @is_filled(slot) {
       @clear_states(slot)
@@ -266,11 +276,16 @@ pub fn Slots.clear(edit self) {
   @size = 0
   @highest_used = nil
   @first_vacant = nil
+  @vacant = proof_only(Order.empty())
 }
 
 inline fn Slots.clear_states(edit self, slot: Slot) {
+  claim if (old self).has(slot) { @matches_tables() }
+  claim identical(@states, without_states(old @states, slot, @shape.collection_count))
+
   at = @start(slot)
   @bytes[at + states_at..at + @links_at].fill(0)
+  @states = proof_only(without_states(@states, slot, @shape.collection_count))
 }
 
 pub spec fn Slots.record_at<R: Packed>(self, slot: Slot) -> R? { unpacked<R>(@records.at(slot)) }

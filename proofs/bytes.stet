@@ -28,6 +28,39 @@ spec fn Slots.tracks_vacancies(self) -> Bool {
     }
 }
 
+// Each record up to this slot is gone, with its states. The other slots' are as they were.
+pub spec fn Slots.has_cleared(self, was: Slots, last: Int) -> Bool {
+  (every slot: Slot {
+    @generations.at(slot)
+      == was.generations.at(slot) + if slot <= last and was.holds(slot) { 1 } else { 0 }
+  })
+    and every slot: Slot, collection: Int {
+      @states.at((slot, collection))
+        == if slot <= last and was.holds(slot) and 0 <= collection < was.shape.collection_count {
+          0
+        } else {
+          was.states.at((slot, collection))
+        }
+    }
+}
+
+// Sets a slot's first `count` states to 0.
+spec fn without_states(
+  states: Table<(Slot, Int), State>,
+  slot: Slot,
+  count: Size,
+) -> Table<(Slot, Int), State> {
+  opaque
+
+  claim every other: Slot, collection: Int {
+    result.at((other, collection))
+      == if other == slot and 0 <= collection < count { 0 } else { states.at((other, collection)) }
+  }
+
+  if count == 0 { return states }
+  without_states(states, slot, count - 1).with_entry((slot, count - 1), 0)
+}
+
 // The bytes hold just what the tables say.
 spec fn Slots.matches_tables(self) -> Bool {
   opaque

@@ -68,6 +68,7 @@ fn deliver(edit pool: Pool<Parcels>, parcel: Parcel) -> Int {
   pool.update_range(due, (edit values) => values.due += 1h)
   pool.move_range(due, :late)
   pool.remove_range(due)
+  pool.clear()
   1 + pool.count_in(due) + pool.count(:late) + Int(pool.first(:late) == pool.next(id, :late))
 }
 
