@@ -8,7 +8,8 @@ mkdir -p $folder
 trap 'rm -r $folder' EXIT
 
 cat > $folder/main.stet <<'END'
-import intrusive { Kind, Layout, Pool, Range, Refusal }
+import intrusive { Id, Kind, Layout, Pool, Range, Refusal }
+import random
 
 const owner_count = 10_000
 
@@ -36,6 +37,9 @@ type Work = fn(edit Pool<Jobs>) fails Refusal
 
 fn time_of(pool: Pool<Jobs>, work: Work) -> Duration {
   var scratch = copy pool
+
+  // A copy has no room to spare, so its next cursor has to move all the others.
+  scratch.close_cursor(scratch.open_cursor(:ready))
   start = Clock.monotonic()
   work(edit scratch)
   Clock.monotonic() - start
@@ -78,12 +82,18 @@ fn is_quick_to_remove_a_million() -> Bool {
   })
 }
 
-type Closing = oldest_first | newest_first
+type Closing = oldest_first | newest_first | shuffled
 
 fn is_quick_to_open_and_close(closing: Closing) -> Bool {
+  var rng = random.new(1)
   taken = time_of(Pool.new(9), (edit pool) => {
     var cursors = List.filled_by(100_000, _ => pool.open_cursor(:ready))
-    if closing == :newest_first { cursors.reverse() }
+    match closing {
+      :oldest_first => {}
+      :newest_first => cursors.reverse()
+      :shuffled => rng.shuffle(edit cursors)
+    }
+
     for cursor in take cursors { pool.close_cursor(cursor) }
   })
 
@@ -91,9 +101,85 @@ fn is_quick_to_open_and_close(closing: Closing) -> Bool {
   taken < 1s
 }
 
+// A list or a tree.
+type Row = (Jobs, Int?)
+
+const rows: List<Row> = [
+  (:ready, none),
+  (:blocked, none),
+  (:sleeping, none),
+  (:owned, 0),
+  (:owned, 1),
+  (:numbered, none),
+]
+
+// Each kind of call, with the only rows whose cursors may slow it.
+table Call       | changes: List<Row> {
+  add_and_remove | [(:blocked, none), (:owned, 1)]
+  leave_and_join | [(:owned, 0)]
+  move           | [(:sleeping, none), (:blocked, none)]
+  change_key     | [(:sleeping, none)]
+  change_group   | [(:owned, 0), (:owned, 1)]
+  remove_range   | [(:numbered, none)]
+  move_range     | [(:sleeping, none), (:ready, none)]
+  rejoin_range   | [(:numbered, none)]
+  update_range   | [(:sleeping, none)]
+  walk           | []
+}
+
+// The job is in sleeping, owned and numbered, before and after.
+fn make(call: Call, edit pool: Pool<Jobs>, id: Id<Jobs>) fails Refusal {
+  match call {
+    :add_and_remove => _ = pool.remove(pool.add(Job { number: 2, owner: 1 }, [:blocked, :owned]))
+    :leave_and_join => {
+      pool.leave(id, :owned)
+      pool.join(id, :owned)
+    }
+    :move => {
+      pool.move(id, :sleeping, :blocked)
+      pool.move(id, :blocked, :sleeping)
+    }
+    :change_key => pool.update(id, (edit job) => job.deadline += 1)
+    :change_group => pool.update(id, (edit job) => job.owner = 1 - job.owner)
+    :remove_range => {
+      _ = pool.add(Job { number: 2 }, [:numbered])
+      pool.remove_range(Range { tree: :numbered, lower: :included(2) })
+    }
+    :move_range => {
+      pool.move_range(Range { tree: :sleeping }, :ready)
+      pool.move(id, :ready, :sleeping)
+    }
+    :rejoin_range => pool.move_range(Range { tree: :numbered }, :numbered)
+    :update_range => pool.update_range(Range { tree: :numbered }, (edit job) => job.deadline += 1)
+    :walk => pool.walk(:sleeping, (edit _, _) => {})
+  }
+}
+
+// A call that went through one row's cursors would be a hundred times slower or more, so a limit of
+// 10 times leaves room for a busy machine.
+fn is_quick_beside_cursors(call: Call) -> Bool {
+  var bare = Pool<Jobs>.new(9)
+  id = bare.add(Job { number: 1 }, [:sleeping, :owned, :numbered])
+  var watched = copy bare
+  for (collection, group) in rows {
+    if call.changes.has((collection, group)) { continue }
+    for i in 0..10_000 {
+      cursor = watched.open_cursor(collection, group)
+      if i % 2 == 0 { _ = watched.step_forward(cursor) }
+    }
+  }
+
+  is_within(10, "{call}", bare, watched, (edit pool) => {
+    for _ in 0..10_000 { make(call, edit pool, id) }
+  })
+}
+
 fn main() -> u8 {
-  var results: List<Bool> = [is_quick_with_a_cursor_for_each_owner(), is_quick_to_remove_a_million()]
+  var results = List<Bool>()
+  for call in Call.all { results.push(is_quick_beside_cursors(call)) }
   for closing in Closing.all { results.push(is_quick_to_open_and_close(closing)) }
+  results.push(is_quick_with_a_cursor_for_each_owner())
+  results.push(is_quick_to_remove_a_million())
   u8(results.has(false))
 }
 END
