@@ -15,6 +15,7 @@
 9. A range call that's refused, or whose edit fails, leaves every record, collection and cursor as it was.
 10. An emptied pool has no record, in a collection or outside one, and has room for its whole capacity. Its records count as removed, so rules 2 and 5 hold for them.
 11. Emptying a pool allocates nothing.
+12. A cursor keeps its place and skips nothing, whatever other cursors are opened or closed.
 
 ## Other rules
 - Exclusion goes by the declaration. Two exclusive collections never hold the same record, even if their links happen not to overlap.

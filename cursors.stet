@@ -6,8 +6,8 @@
 
 part of intrusive
 
-// Use it only with the pool that opened it. Each open cursor makes the pool's changes a little
-// slower, so close it when you're done, or use `walk`.
+// Use it only with the pool that opened it. Each open cursor makes changes to its own list or tree
+// a little slower, so close it when you're done, or use `walk`.
 pub unique type Cursor<L> { index: Size }
 
 const foreign = "the cursor was opened by another pool"
@@ -44,8 +44,11 @@ fn Pool.place_before(self, tree: L, key: L.Key) -> Place<L.Key> {
 pub fn Pool.close_cursor(edit self, take cursor: Cursor<L>) {
   if @marks.get(cursor.index) is not some(some(_)) { panic(foreign) }
   @marks[cursor.index] = none
-  @open_marks.retain(index => index != cursor.index)
-  while @marks.last() is some(none) { _ = @marks.pop() }
+  @rosters.move(cursor.index, @gap_roster())
+  while @marks.last() is some(none) {
+    _ = @marks.pop()
+    @rosters.pop()
+  }
 }
 
 // The cursor's record. It's none before the first step, and after that record has left its place.
@@ -80,11 +83,22 @@ pub fn Pool.walk<L: Layout, E>(
 }
 
 fn Pool.open(edit self, mark: Mark<L>) -> Cursor<L> {
-  index = @marks.find_where(entry => entry is none) else @marks.size
-  @marks.grow_to(index + 1, none)
-  @marks[index] = mark
-  @open_marks.push(index)
-  Cursor { index }
+  @rosters.grow_to(@gap_roster() + 1)
+  if @rosters.first(@gap_roster()) is some(index) {
+    @marks[index] = mark
+    @rosters.move(index, mark.chain)
+    return Cursor { index }
+  }
+
+  @marks.push(mark)
+  @rosters.push(mark.chain)
+  Cursor { index: @marks.size - 1 }
+}
+
+fn Pool.gap_roster(self) -> Size { @chains.size }
+
+inline fn Pool.has_cursors(self, chain: Int) -> Bool {
+  not @marks.is_empty() and @rosters.first(chain) is not none
 }
 
 fn Pool.mark(self, cursor: Cursor<L>) -> edit Mark<L> {
@@ -110,9 +124,8 @@ inline fn Pool.step(edit self, cursor: Cursor<L>, side: Side) -> Id<L>? {
 
 // Called just before a record is unlinked from a chain.
 fn Pool.move_cursors_off(edit self, slot: Slot, collection: L, chain: Int, key: L.Key?) {
-  for index in @open_marks {
+  for index in @rosters.members(chain) {
     mark = @marks[index] else panic("its cursor is open")
-    if mark.chain != chain { continue }
     kept_key = match mark.place {
       :on(current) if current == slot => key
       :vacated(previous, own_key) if previous == slot => own_key
@@ -128,16 +141,28 @@ fn Pool.move_cursors_off(edit self, slot: Slot, collection: L, chain: Int, key: 
 
 // Called just before the pool is emptied, while the records' keys can still be read.
 fn Pool.move_cursors_off_all(edit self) {
-  for index in @open_marks {
-    mark = @marks[index] else panic("its cursor is open")
-    kept_key = match mark.place {
-      :unstarted => continue
-      :on(slot) => key_if_tree(mark.collection, @record(slot))
-      :vacated(_, own_key) => own_key
-    }
-
-    @marks[index] = Mark { ..mark, place: :vacated(nil, kept_key) }
+  // There may be a great many gaps, or a great many chains, so this goes through the fewer.
+  if @marks.size <= @chains.size {
+    for index in 0..@marks.size { @marks[index] = @marks[index].map(mark => @emptied(mark)) }
+    return
   }
+
+  for chain in 0..@chains.size {
+    for index in @rosters.members(chain) {
+      @marks[index] = @emptied(@marks[index] else panic("its cursor is open"))
+    }
+  }
+}
+
+// Where a cursor will be once every record has gone.
+inline fn Pool.emptied(self, mark: Mark<L>) -> Mark<L> {
+  kept_key = match mark.place {
+    :unstarted => return mark
+    :on(slot) => key_if_tree(mark.collection, @record(slot))
+    :vacated(_, own_key) => own_key
+  }
+
+  Mark { ..mark, place: :vacated(nil, kept_key) }
 }
 
 // Called just after a record is linked. If it went into a gap where a cursor is, this decides which
@@ -151,10 +176,10 @@ fn Pool.move_cursors_past(
   at: Position<L>,
 ) {
   before_it = @neighbor(slot, collection, backward)
-  for index in @open_marks {
+  for index in @rosters.members(chain) {
     edit mark = @marks[index] else panic("its cursor is open")
     :vacated(previous, kept_key) = mark.place else continue
-    if mark.chain != chain or previous != before_it { continue }
+    if previous != before_it { continue }
     comes_first = if (key, kept_key) is (some(new_key), some(old_key)) {
       new_key < old_key
     } else {
@@ -167,9 +192,10 @@ fn Pool.move_cursors_past(
 
 // Leaves the cursors as they'd be if each record of a range had left its tree and joined it again.
 internal fn Pool.move_cursors_before_equals(edit self, range: Range<L>) {
-  for index in @open_marks {
+  chain = chain_named(range.tree, none)
+  if not @has_cursors(chain) { return }
+  for index in @rosters.members(chain) {
     mark = @marks[index] else panic("its cursor is open")
-    if mark.collection != range.tree { continue }
     key = match mark.place {
       :on(slot) => @key_at(slot, range.tree)
       :vacated(_, some(kept_key)) => kept_key

@@ -24,6 +24,7 @@ import ./proofs/keys { Keys }
 import ./proofs/orders { Order }
 import ./proofs/tables { Table }
 import ./proofs/threads { Threads }
+import ./rosters { Rosters }
 import ./slots { Fields, Generation, Slot, Slots, nil }
 import ./trees
 
@@ -31,13 +32,14 @@ pub trait Layout = layout.Layout
 pub trait Packed = packed.Packed
 pub type Kind = layout.Kind
 
-// `marks` has the place of each open cursor. It's empty when there are none. It may have many gaps,
-// so `open_marks` lists the indexes that are in use.
+// `marks` has the place of each open cursor. It's empty when there are none. `rosters` has a roster
+// of its indexes for each chain, and then one of the gaps that closed cursors have left. Those are
+// made when the first cursor is opened.
 pub type Pool<L: Layout> {
   slots: Slots,
   chains: List<Chain>,
   marks: List<Mark<L>?> = [],
-  open_marks: List<Size> = [],
+  rosters: Rosters = Rosters.new(),
   // The chain that each slot went into when it last joined each collection, and the key it had.
   homes: ProofOnly<Table<(Slot, Int), Int>> = proof_only(Table.filled(0)),
   keys: ProofOnly<Table<(Slot, Int), L.Key?>> = proof_only(Table.filled(none)),
@@ -48,13 +50,10 @@ pub type Pool<L: Layout> {
     if (old self).is_valid() { @is_valid() and @revives_no_id(old self) }
   }
 
-// `==` can't compare proof-only fields.
+// `==` can't compare proof-only fields, and `rosters` only helps to find things in `marks`.
 Pool<L> is Equal {
   fn equals(self, other: Pool<L>) -> Bool {
-    @slots == other.slots
-      and @chains == other.chains
-      and @marks == other.marks
-      and @open_marks == other.open_marks
+    @slots == other.slots and @chains == other.chains and @marks == other.marks
   }
 }
 

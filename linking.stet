@@ -155,7 +155,7 @@ inline fn Pool.link(edit self, slot: Slot, record: L.Record, collection: L, at: 
 
   @homes = proof_only(@homes.with_entry((slot, fields.collection), chain))
   @keys = proof_only(@keys.with_entry((slot, fields.collection), key_of(collection, record)))
-  if not @marks.is_empty() {
+  if @has_cursors(chain) {
     @move_cursors_past(slot, collection, chain, key_if_tree(collection, record), at)
   }
 
@@ -186,7 +186,7 @@ inline fn Pool.unlink(edit self, slot: Slot, record: L.Record, collection: L) {
   fields = @fields_of(collection)
   chain = chain_for(collection, record)
   proof if is_sound { threads.chain_is_right(@threads(), fields, chain) }
-  if not @marks.is_empty() {
+  if @has_cursors(chain) {
     @move_cursors_off(slot, collection, chain, key_if_tree(collection, record))
   }
 

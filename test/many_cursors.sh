@@ -57,12 +57,15 @@ fn change(edit pool: Pool<Numbers>) {
 // This opens a cursor, steps it and closes it.
 fn walk(edit pool: Pool<Numbers>) { pool.walk(:queue, (edit _, _) => {}) }
 
+fn empty(edit pool: Pool<Numbers>) { pool.clear() }
+
 fn main() -> u8 {
   var results = List<Bool>()
   for kept in [0, many / 2, many - 1] {
     pool = pool_after(many, kept)
     results.push(is_quick("a change with cursor {kept} left", pool, change))
     results.push(is_quick("a walk with cursor {kept} left", pool, walk))
+    results.push(is_quick("emptying with cursor {kept} left", pool, empty))
   }
 
   u8(results.has(false))

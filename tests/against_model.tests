@@ -9,10 +9,9 @@ import ./parcels { Parcel, Parcels, shelf_count, van_count }
 // There are few records and few keys, so that calls often meet.
 const room = 14
 const key_count = 12
-const cursor_count = 4
 
 // The number of the model's cursor that follows a walk.
-const walker = cursor_count
+const walker = -1
 
 // Makes a random record, which may hold the id, and may keep some fields of the other record.
 type Draw<L: Layout> = fn(edit Rng, Id<L>, L.Record?) -> L.Record
@@ -24,6 +23,7 @@ type Trial<L: Sample + Layout of Equal> {
   rng: Rng,
   removed: List<Id<L>>,
   cursors: Map<Int, Cursor<L>>,
+  cursor_count: Int = 4,
 }
 
 // `unused` fillers take the lowest slots, so that the trial's links need all of their bytes.
@@ -135,16 +135,37 @@ fn run_batches<L: Sample + Layout of Equal>(
   for _ in 0..6 {
     for _ in 0..trial.rng.below(4 * room) { trial.add() }
     trial.compare_steps()
-    for _ in 0..cursor_count { trial.reopen_cursor() }
+    for _ in 0..trial.cursor_count { trial.reopen_cursor() }
     trial.run(unused, trial.rng.below(50))
 
-    ids = trial.model.records.keys()
-    expect trial.pool.clear() == unused + ids.size
-    trial.model.clear()
-    trial.removed += ids
-    trial.compare()
-    trial.compare_steps()
+    trial.clear(unused)
     for _ in 0..unused { _ = trial.pool.add(filler) }
+  }
+}
+
+fn Trial.clear(edit self, unused: Int) {
+  ids = @model.records.keys()
+  expect @pool.clear() == unused + ids.size
+  @model.clear()
+  @removed += ids
+  @compare()
+  @compare_steps()
+}
+
+// In other trials, cursors seldom share a list or tree, and a closed one's place is soon taken.
+test "cursors keep their places while many others come and go" (seed: u64) {
+  var trial = Trial<Jobs>.new(any_job, Job { number: 0 }, seed, 0)
+  trial.cursor_count = 30
+  for _ in 0..3 {
+    for _ in 0..12 {
+      for _ in 0..3 { trial.add() }
+      for _ in 0..trial.rng.below(20) { trial.reopen_cursor() }
+      for _ in 0..trial.rng.below(20) { trial.close_cursor(trial.rng.below(trial.cursor_count)) }
+      trial.run(0, 4)
+      trial.compare_steps()
+    }
+
+    trial.clear(0)
   }
 }
 
@@ -371,9 +392,13 @@ fn Trial.any_revision_of(edit self, records: [L.Record]) -> List<L.Record> {
   revised
 }
 
-fn Trial.reopen_cursor(edit self) {
-  number = @rng.below(cursor_count)
+fn Trial.close_cursor(edit self, number: Int) {
   if @cursors.swap_remove(number) is some(cursor) { @pool.close_cursor(cursor) }
+}
+
+fn Trial.reopen_cursor(edit self) {
+  number = @rng.below(@cursor_count)
+  @close_cursor(number)
   row = all_rows<L>()[@rng.below(all_rows<L>().size)]
   id = @any_id()
   if is_tree(row.0) and @rng.below(3) == 0 {
@@ -390,7 +415,7 @@ fn Trial.reopen_cursor(edit self) {
 }
 
 fn Trial.step_cursor(edit self) {
-  number = @rng.below(cursor_count)
+  number = @rng.below(@cursor_count)
   is_forward = @rng.below(2) == 0
   cursor = @cursors.get(number) else return
   found = if is_forward { @pool.step_forward(cursor) } else { @pool.step_backward(cursor) }
