@@ -78,6 +78,7 @@ pub fn take_the_steps_of_a_move(edit pool: Pool<Jobs>, range: Range<Jobs>, to: J
 // No job is woken early, and none that's due is left asleep.
 pub fn wake(edit pool: Pool<Jobs>, now: Int) fails Refusal {
   spec was = old pool
+  claim never allocates
   claim every id: Id<Jobs> {
     if was.is_valid() and was.is_member(id, :sleeping) and was.record_of(id) is some(job) {
       succeeds

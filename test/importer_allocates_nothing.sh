@@ -1,6 +1,6 @@
 #!/bin/sh
-# Checks that a program which imports the package can have the compiler check its calls for
-# allocation. The README's examples are taken from the README.
+# Checks that each call which README.md says never allocates passes the compiler's check for that,
+# in a program that imports the package. The README's examples are taken from the README itself.
 set -eu
 
 package=$PWD
@@ -19,7 +19,7 @@ from_readme() {
 }
 
 cat > src/main.stet <<END
-import acme/intrusive { Kind, Layout, Pool, Range }
+import acme/intrusive { Cursor, Kind, Layout, Pool, Range }
 
 data Job { number: Int, owner: Int, deadline: Int }
 type Jobs = ready | blocked | sleeping | owned | numbered
@@ -43,6 +43,35 @@ Jobs is Layout {
 
 $(from_readme wake)
 
+fn change_one(edit pool: Pool<Jobs>) {
+  claim never allocates
+
+  job = Job { number: 9, owner: 0, deadline: 50 }
+  id = pool.add(job, [:sleeping, :numbered])
+  pool.join(id, :owned, :front)
+  pool.move(id, :sleeping, :blocked)
+  pool.set(id, job)
+  pool.update(id, (edit values) => values.owner = 1)
+  pool.leave(id, :owned)
+  _ = pool.remove(id)
+}
+
+fn read_and_remove(edit pool: Pool<Jobs>, range: Range<Jobs>) -> Int {
+  claim never allocates
+
+  var count = pool.count_in(range)
+  for _ in pool.members_in(range) { count += 1 }
+  for _ in pool.reversed_members_in(range) { count += 1 }
+  count + pool.remove_range(range) + pool.clear()
+}
+
+fn step_and_close(edit pool: Pool<Jobs>, take cursor: Cursor<Jobs>) {
+  claim never allocates
+
+  _ = (pool.step_forward(cursor), pool.step_backward(cursor), pool.current(cursor))
+  pool.close_cursor(cursor)
+}
+
 fn five_jobs() -> Pool<Jobs> {
   var pool = Pool<Jobs>.new(9)
   for i, deadline in [10, 20, 20, 30, 40] {
@@ -60,6 +89,10 @@ fn numbers(pool: Pool<Jobs>, collection: Jobs) -> List<Int> {
 fn main() {
   var pool = five_jobs()
   Console.print("woke {wake(edit pool, 20)}: {numbers(pool, :ready)}, {numbers(pool, :sleeping)}")
+
+  change_one(edit pool)
+  step_and_close(edit pool, pool.open_cursor(:ready))
+  _ = read_and_remove(edit pool, Range { tree: :sleeping })
 }
 END
 
