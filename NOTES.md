@@ -16,6 +16,7 @@
 10. An emptied pool has no record, in a collection or outside one, and has room for its whole capacity. Its records count as removed, so rules 2 and 5 hold for them.
 11. Emptying a pool allocates nothing.
 12. A cursor keeps its place and skips nothing, whatever other cursors are opened or closed.
+13. Moving a range anywhere but into a unique tree allocates nothing, and a user can have the compiler check that.
 
 ## Other rules
 - Exclusion goes by the declaration. Two exclusive collections never hold the same record, even if their links happen not to overlap.
@@ -27,6 +28,7 @@
 - A cursor's step that finds nothing leaves it where it was, so it can find a record that's added later.
 - In a list, a record that's put into the gap where a cursor waits is behind the cursor if it went in by `:front` or `:after`, and otherwise ahead. In a tree, it's behind only if its key is less than the one that the cursor's record had.
 - A range that's moved into its own tree keeps its order. As after single moves, a cursor in it is left with no current record, in front of all the records that have its key.
+- `move_range_without_allocating` panics for any unique tree, even if the range is empty or is already in that tree.
 - Changing a range runs all the edits before it checks any result. So if an edit fails, the caller gets that failure, even if an earlier result would have been refused.
 - Opening a cursor may allocate.
 - `==` compares two pools' memory, so pools with the same records and collections may be unequal. An emptied pool that has ever held a record isn't equal to a new one.

@@ -191,7 +191,7 @@ fn Pool.move_cursors_past(
 }
 
 // Leaves the cursors as they'd be if each record of a range had left its tree and joined it again.
-internal fn Pool.move_cursors_before_equals(edit self, range: Range<L>) {
+fn Pool.move_cursors_before_equals(edit self, range: Range<L>) {
   chain = chain_named(range.tree, none)
   if not @has_cursors(chain) { return }
   for index in @rosters.members(chain) {

@@ -45,8 +45,7 @@ pub type Pool<L: Layout> {
   keys: ProofOnly<Table<(Slot, Int), L.Key?>> = proof_only(Table.filled(none)),
 }
   // A walk's visitor can only call the other methods, or put another pool in this one's place.
-  // `move_each` is a step of `move_range`, which users can't call.
-  claim every pub method except [walk, move_each] {
+  claim every pub method except [walk] {
     if (old self).is_valid() { @is_valid() and @revives_no_id(old self) }
   }
 

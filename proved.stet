@@ -64,17 +64,6 @@ pub fn read_and_remove(edit pool: Pool<Jobs>, range: Range<Jobs>) -> Int {
   count + pool.remove_range(range)
 }
 
-// The check on allocation can't tell one kind of collection from another. So this has each step of
-// `move_range` but the one for a unique tree.
-pub fn take_the_steps_of_a_move(edit pool: Pool<Jobs>, range: Range<Jobs>, to: Jobs) fails Refusal {
-  claim never allocates
-
-  pool.move_cursors_before_equals(range)
-  first = pool.first_in(range)
-  _ = pool.check_each_joins(range, first, to)
-  pool.move_each(range, first, to)
-}
-
 // No job is woken early, and none that's due is left asleep.
 pub fn wake(edit pool: Pool<Jobs>, now: Int) fails Refusal {
   spec was = old pool
@@ -87,7 +76,7 @@ pub fn wake(edit pool: Pool<Jobs>, now: Int) fails Refusal {
     }
   }
 
-  pool.move_range(Range { tree: :sleeping, upper: :included(now) }, :ready)
+  pool.move_range_without_allocating(Range { tree: :sleeping, upper: :included(now) }, :ready)
 }
 
 pub data TooLate {}
@@ -201,6 +190,7 @@ pub fn call_each<L: Layout>(
   _ = pool.remove(id)
   _ = pool.count_in(range)
   pool.move_range(range, to)
+  pool.move_range_without_allocating(range, to)
   pool.update_range(range, (edit values) => values = record)
   pool.remove_range(range)
   pool.clear()

@@ -83,33 +83,47 @@ pub fn Pool.move_range(edit self, range: Range<L>, to: L) -> ignorable Size fail
   claim if fails { identical(self, was) }
   claim if was.is_valid() { succeeds == was.can_move_range(range, to) }
   claim if was.is_valid() and succeeds {
-    was.has_size(range, result) and every id: Id<L> {
-      if was.is_in_range(id, range) {
-        identical(@record_of(id), was.record_of(id)) and every c: L {
-          @is_member(id, c) == (c == to or (c != range.tree and was.is_member(id, c)))
-        }
-      } else {
-        @leaves_alone(id, was)
-      }
-    }
+    was.has_size(range, result) and @has_moved(range, to, was)
   }
 
-  // Each record would go after its equals, so they'd all end up in the order that they have now.
-  if to == range.tree {
-    count = @count_in(range)
-    @move_cursors_before_equals(range)
-    return count
-  }
-
+  if to.kind() != :unique_tree { return @move_range_without_allocating(range, to) }
+  if to == range.tree { return @rejoin(range) }
   first = @first_in(range)
   count = @check_each_joins(range, first, to)
-  if to.kind() == :unique_tree { @check_keys_differ(range, first, count, to) }
+  @check_keys_differ(range, first, count, to)
   @move_each(range, first, to)
   count
 }
 
+// Does what `move_range` does, but panics if `to` is a unique tree. Only that takes memory, so
+// `claim never allocates` accepts this call.
+pub fn Pool.move_range_without_allocating(edit self, range: Range<L>, to: L) -> ignorable Size
+    fails Refusal {
+  spec was = old self
+  claim if fails { identical(self, was) }
+  claim if was.is_valid() { succeeds == was.can_move_range(range, to) }
+  claim if was.is_valid() and succeeds {
+    was.has_size(range, result) and @has_moved(range, to, was)
+  }
+
+  if to.kind() == :unique_tree { panic("only move_range can move a range into a unique tree") }
+  if to == range.tree { return @rejoin(range) }
+  first = @first_in(range)
+  count = @check_each_joins(range, first, to)
+  @move_each(range, first, to)
+  count
+}
+
+// Moves a range into its own tree. Each record would go after its equals, so they'd all end up in
+// the order that they have now.
+inline fn Pool.rejoin(edit self, range: Range<L>) -> Size {
+  count = @count_in(range)
+  @move_cursors_before_equals(range)
+  count
+}
+
 // Returns how many records it checked.
-internal fn Pool.check_each_joins(self, range: Range<L>, first: Slot, to: L) -> Size fails Refusal {
+fn Pool.check_each_joins(self, range: Range<L>, first: Slot, to: L) -> Size fails Refusal {
   spec is_sound = @is_valid() and @starts_at(range, first)
   claim if is_sound { succeeds == @can_each_join(range, to, nil) }
   claim if is_sound and succeeds { @has_size(range, result) }
@@ -145,7 +159,7 @@ fn Pool.check_keys_differ(self, range: Range<L>, first: Slot, count: Size, tree:
   }
 }
 
-internal fn Pool.move_each(edit self, range: Range<L>, first: Slot, to: L) {
+fn Pool.move_each(edit self, range: Range<L>, first: Slot, to: L) {
   spec move = RangeMove { was: old self, range, to }
   spec is_sound = move.is_allowed() and move.was.starts_at(range, first)
   claim if is_sound { move.has_reached(self, nil) }
@@ -219,7 +233,7 @@ fn Pool.slots_in(self, range: Range<L>) -> List<Slot> {
   found
 }
 
-internal fn Pool.first_in(self, range: Range<L>) -> Slot {
+fn Pool.first_in(self, range: Range<L>) -> Slot {
   claim kind_of(range.tree) is :tree | :unique_tree
   claim if @is_valid() { @starts_at(range, result) }
 

@@ -104,6 +104,19 @@ internal spec fn Pool.can_move_range(self, range: Range<L>, to: L) -> Bool {
       and (kind_of(to) != :unique_tree or @keys_differ(range, to, nil)))
 }
 
+// The range's records have left its tree for another collection, and no other record has changed.
+internal spec fn Pool.has_moved(self, range: Range<L>, to: L, was: Pool<L>) -> Bool {
+  every id: Id<L> {
+    if was.is_in_range(id, range) {
+      identical(@record_of(id), was.record_of(id)) and every c: L {
+        @is_member(id, c) == (c == to or (c != range.tree and was.is_member(id, c)))
+      }
+    } else {
+      @leaves_alone(id, was)
+    }
+  }
+}
+
 // These two are about the records of a range that come before `limit`, or all of them if it's nil.
 spec fn Pool.can_each_join(self, range: Range<L>, to: L, limit: Slot) -> Bool {
   every slot: Slot {

@@ -43,6 +43,13 @@ Jobs is Layout {
 
 $(from_readme wake)
 
+fn move_numbers(edit pool: Pool<Jobs>, low: Int, high: Int, to: Jobs) -> Int {
+  claim never allocates
+
+  range = Range<Jobs> { tree: :numbered, lower: :included(low), upper: :included(high) }
+  pool.move_range_without_allocating(range, to)
+}
+
 fn change_one(edit pool: Pool<Jobs>) {
   claim never allocates
 
@@ -85,10 +92,22 @@ fn numbers(pool: Pool<Jobs>, collection: Jobs) -> List<Int> {
   pool.members(collection).map(((_, job)) => job.number)
 }
 
+fn try_an_excluded_move() {
+  var pool = five_jobs()
+  for number in [1, 2] {
+    pool.leave(pool.find(:numbered, number) else panic("it was added"), :sleeping)
+  }
+
+  _ = move_numbers(edit pool, 1, 3, :ready) catch :excluded_by(rival) {
+    Console.print("in {Jobs.all[rival]}: {numbers(pool, :ready)}, {numbers(pool, :numbered)}")
+  }
+}
+
 // Only the code that's built is checked, so this has to call each function.
 fn main() {
   var pool = five_jobs()
   Console.print("woke {wake(edit pool, 20)}: {numbers(pool, :ready)}, {numbers(pool, :sleeping)}")
+  try_an_excluded_move()
 
   change_one(edit pool)
   step_and_close(edit pool, pool.open_cursor(:ready))
@@ -100,4 +119,5 @@ stet prove
 stet run src/main.stet > printed
 diff - printed <<'END'
 woke 3: [1, 2, 3], [4, 5]
+in sleeping: [], [1, 2, 3, 4, 5]
 END

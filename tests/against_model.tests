@@ -345,8 +345,17 @@ fn Trial.move_range(edit self) {
     reasons += objections
   }
 
+  may_allocate = to.kind() == :unique_tree or @rng.below(2) == 0
   var count = 0
-  if not accepts(reasons, () => count = @pool.move_range(range, to)) { return }
+  is_accepted = accepts(reasons, () => {
+    count = if may_allocate {
+      @pool.move_range(range, to)
+    } else {
+      @pool.move_range_without_allocating(range, to)
+    }
+  })
+
+  if not is_accepted { return }
   expect count == ids.size
   @model = moved
 }

@@ -52,6 +52,15 @@ test "a list has no ranges, not even unbounded or empty ones" {
   expect panic_of(pool, (edit jobs) => _ = jobs.update_range(range, (edit _) => {})) == message
   to = each(tree, Jobs.sleeping)
   expect panic_of(pool, (edit jobs) => _ = jobs.move_range(range, to)) == message
+  expect panic_of(pool, (edit jobs) => _ = jobs.move_range_without_allocating(range, to)) == message
+}
+
+test "a range can't go into a unique tree without allocating, even if it's empty or there already" {
+  var pool = Pool<Jobs>.new(9)
+  range = Range { tree: each(Jobs.sleeping, Jobs.by_number) }
+  if each(false, true) { _ = pool.add(Job { number: 1 }, [range.tree]) }
+  expect panic_of(pool, (edit jobs) => _ = jobs.move_range_without_allocating(range, :by_number))
+    == "only move_range can move a range into a unique tree"
 }
 
 test "a call needs a group that the collection has, and no group if it has none" {
