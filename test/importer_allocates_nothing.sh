@@ -79,6 +79,19 @@ fn step_and_close(edit pool: Pool<Jobs>, take cursor: Cursor<Jobs>) {
   pool.close_cursor(cursor)
 }
 
+fn drain(edit pool: Pool<Jobs>, cursor: Cursor<Jobs>, collection: Jobs) -> Int {
+  claim never allocates
+
+  pool.restart_cursor(cursor, collection)
+  var count = 0
+  while pool.step_forward(cursor) is some(id) {
+    _ = pool.remove(id)
+    count += 1
+  }
+
+  count
+}
+
 fn five_jobs() -> Pool<Jobs> {
   var pool = Pool<Jobs>.new(9)
   for i, deadline in [10, 20, 20, 30, 40] {
@@ -103,11 +116,24 @@ fn try_an_excluded_move() {
   }
 }
 
+fn drain_the_next_batch() {
+  var pool = five_jobs()
+  cursor = pool.open_cursor(:sleeping)
+  _ = pool.step_backward(cursor)
+  pool.clear()
+  for i, deadline in [5, 40, 45] {
+    _ = pool.add(Job { number: i + 6, owner: 0, deadline }, [:sleeping])
+  }
+
+  Console.print("drained {drain(edit pool, cursor, :sleeping)}, leaving {pool.size()}")
+}
+
 // Only the code that's built is checked, so this has to call each function.
 fn main() {
   var pool = five_jobs()
   Console.print("woke {wake(edit pool, 20)}: {numbers(pool, :ready)}, {numbers(pool, :sleeping)}")
   try_an_excluded_move()
+  drain_the_next_batch()
 
   change_one(edit pool)
   step_and_close(edit pool, pool.open_cursor(:ready))
@@ -120,4 +146,5 @@ stet run src/main.stet > printed
 diff - printed <<'END'
 woke 3: [1, 2, 3], [4, 5]
 in sleeping: [], [1, 2, 3, 4, 5]
+drained 3, leaving 0
 END
