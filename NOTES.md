@@ -1,7 +1,7 @@
 # Notes
 
 ## Open questions about the spec
-- Should emptying a pool send its open cursors back to the start? The ticket says that the pool is then "as good as new", and doesn't mention cursors. Rule 5 says that they keep their places, so they do. A cursor that was at key 20 of a tree has the next batch's smaller keys behind it. To see the whole batch, open a new cursor.
+None.
 
 ## Rules that must always hold
 1. A record is never in two collections that share link bytes.
@@ -15,12 +15,14 @@
 9. A range call that's refused, or whose edit fails, leaves every record, collection and cursor as it was.
 10. An emptied pool has no record, in a collection or outside one, and has room for its whole capacity. Its records count as removed, so rules 2 and 5 hold for them.
 11. Emptying a pool allocates nothing.
-12. A cursor keeps its place and skips nothing, whatever other cursors are opened or closed.
-13. Moving a range anywhere but into a unique tree allocates nothing, and a user can have the compiler check that.
+12. A cursor keeps its place and skips nothing, whatever other cursors are opened, closed or restarted.
+13. Restarting a cursor, stepping it, and moving a range anywhere but into a unique tree allocate nothing, and a user can have the compiler check that.
 
 ## Other rules
 - Exclusion goes by the declaration. Two exclusive collections never hold the same record, even if their links happen not to overlap.
 - A cursor whose record leaves keeps the place where it was, and steps from there in either direction, whatever else is added or removed.
+- Emptying a pool leaves its open cursors where they were, as single removals do. A cursor in a tree has to be restarted to see the next batch's smaller keys.
+- A restart panics for a cursor that the pool doesn't have, even if the record isn't in the collection.
 - A walk meets any record that's put ahead of it, even one that it has met already.
 - A record may be in no collection at all. It stays in the pool until it's removed.
 - A key or a group only has to be acceptable while the record is in that collection.
