@@ -21,20 +21,58 @@ type Place<K> = unstarted | on(Slot) | vacated(previous: Slot, key: K?)
 
 // Opens a cursor whose first step goes to the first record, or to the last if it's backward.
 pub fn Pool.open_cursor(edit self, collection: L, group: Int? = none) -> Cursor<L> {
-  @open(Mark { collection, chain: chain_named(collection, group), place: :unstarted })
+  @open(unstarted_mark(collection, group))
 }
 
 // Opens a cursor on a record, or returns none if that isn't in the collection.
 pub fn Pool.open_cursor_at(edit self, id: Id<L>, collection: L) -> Cursor<L>? {
   if not @is_in(id, collection) { return none }
-  @open(Mark { collection, chain: chain_for(collection, @record(id.slot)), place: :on(id.slot) })
+  @open(@mark_on(id, collection))
 }
 
 // Opens a cursor in a tree, with no current record. Smaller keys are behind it and all others are
 // ahead, even those that are added later.
 pub fn Pool.open_cursor_at_key(edit self, tree: L, key: L.Key) -> Cursor<L> {
+  @open(@mark_at_key(tree, key))
+}
+
+// Puts a cursor where `open_cursor` would, in any collection. Restarting never allocates.
+pub fn Pool.restart_cursor(edit self, cursor: Cursor<L>, collection: L, group: Int? = none) {
+  claim @moves_only(cursor, old self)
+
+  @restart(cursor, unstarted_mark(collection, group))
+}
+
+// Puts a cursor on a record. If that isn't in the collection, it returns false and does nothing.
+pub fn Pool.restart_cursor_at(edit self, cursor: Cursor<L>, id: Id<L>, collection: L) -> Bool {
+  spec was = old self
+  claim if was.is_valid() { result == was.is_member(id, collection) }
+  claim if result { @moves_only(cursor, was) } else { identical(self, was) }
+
+  _ = @mark(cursor)  // Another pool's cursor panics, wherever the record is.
+  if not @is_in(id, collection) { return false }
+  @restart(cursor, @mark_on(id, collection))
+  true
+}
+
+// Puts a cursor where `open_cursor_at_key` would.
+pub fn Pool.restart_cursor_at_key(edit self, cursor: Cursor<L>, tree: L, key: L.Key) {
+  claim @moves_only(cursor, old self)
+
+  @restart(cursor, @mark_at_key(tree, key))
+}
+
+fn unstarted_mark<L: Layout>(collection: L, group: Int?) -> Mark<L> {
+  Mark { collection, chain: chain_named(collection, group), place: :unstarted }
+}
+
+fn Pool.mark_on(self, id: Id<L>, collection: L) -> Mark<L> {
+  Mark { collection, chain: chain_for(collection, @record(id.slot)), place: :on(id.slot) }
+}
+
+fn Pool.mark_at_key(self, tree: L, key: L.Key) -> Mark<L> {
   place = @place_before(tree, key)
-  @open(Mark { collection: tree, chain: chain_named(tree, none), place })
+  Mark { collection: tree, chain: chain_named(tree, none), place }
 }
 
 fn Pool.place_before(self, tree: L, key: L.Key) -> Place<L.Key> {
@@ -93,6 +131,11 @@ fn Pool.open(edit self, mark: Mark<L>) -> Cursor<L> {
   @marks.push(mark)
   @rosters.push(mark.chain)
   Cursor { index: @marks.size - 1 }
+}
+
+fn Pool.restart(edit self, cursor: Cursor<L>, mark: Mark<L>) {
+  @mark(cursor) = mark
+  @rosters.move(cursor.index, mark.chain)
 }
 
 fn Pool.gap_roster(self) -> Size { @chains.size }

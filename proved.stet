@@ -1,7 +1,7 @@
 // This file is only here for its proofs. It makes each call that changes a pool, on a layout with
 // each kind of collection, and then on any layout at all.
 
-import ./intrusive { Id, Kind, Layout, Pool, Position, Range, Refusal }
+import ./intrusive { Cursor, Id, Kind, Layout, Pool, Position, Range, Refusal }
 import ./layout { are_exclusive }
 import ./packed { is_lossless }
 import ./rules
@@ -62,6 +62,21 @@ pub fn read_and_remove(edit pool: Pool<Jobs>, range: Range<Jobs>) -> Int {
   for _ in pool.members_in(range) { count += 1 }
   for _ in pool.reversed_members_in(range) { count += 1 }
   count + pool.remove_range(range)
+}
+
+pub fn use_a_cursor(
+  edit pool: Pool<Jobs>,
+  take cursor: Cursor<Jobs>,
+  collection: Jobs,
+  group: Int?,
+) {
+  claim never allocates
+
+  pool.restart_cursor(cursor, collection, group)
+  if pool.step_forward(cursor) is some(id) { _ = pool.restart_cursor_at(cursor, id, collection) }
+  pool.restart_cursor_at_key(cursor, :sleeping, 0)
+  _ = pool.step_backward(cursor)
+  pool.close_cursor(cursor)
 }
 
 // No job is woken early, and none that's due is left asleep.
@@ -181,11 +196,16 @@ pub fn call_each<L: Layout>(
   to: L,
   at: Position<L>,
   range: Range<L>,
+  cursor: Cursor<L>,
+  key: L.Key,
 ) fails Refusal {
   id = pool.add(record, collections)
   pool.join(id, to, at)
   pool.move(id, from, to, at)
   pool.leave(id, from)
+  pool.restart_cursor(cursor, to)
+  _ = pool.restart_cursor_at(cursor, id, to)
+  pool.restart_cursor_at_key(cursor, to, key)
   rules.update_to(edit pool, id, record)
   _ = pool.remove(id)
   _ = pool.count_in(range)

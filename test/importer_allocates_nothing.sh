@@ -72,10 +72,12 @@ fn read_and_remove(edit pool: Pool<Jobs>, range: Range<Jobs>) -> Int {
   count + pool.remove_range(range) + pool.clear()
 }
 
-fn step_and_close(edit pool: Pool<Jobs>, take cursor: Cursor<Jobs>) {
+fn use_and_close(edit pool: Pool<Jobs>, take cursor: Cursor<Jobs>) {
   claim never allocates
 
-  _ = (pool.step_forward(cursor), pool.step_backward(cursor), pool.current(cursor))
+  pool.restart_cursor_at_key(cursor, :sleeping, 25)
+  if pool.step_forward(cursor) is some(id) { _ = pool.restart_cursor_at(cursor, id, :owned) }
+  _ = (pool.step_backward(cursor), pool.current(cursor))
   pool.close_cursor(cursor)
 }
 
@@ -136,7 +138,7 @@ fn main() {
   drain_the_next_batch()
 
   change_one(edit pool)
-  step_and_close(edit pool, pool.open_cursor(:ready))
+  use_and_close(edit pool, pool.open_cursor(:ready))
   _ = read_and_remove(edit pool, Range { tree: :sleeping })
 }
 END

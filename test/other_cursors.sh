@@ -1,6 +1,6 @@
 #!/bin/sh
 # Checks that a call isn't slowed by the cursors of a list or tree that it doesn't change, and that
-# opening or closing a cursor isn't slowed by any.
+# opening, restarting or closing a cursor isn't slowed by any.
 set -eu
 
 folder=tmp/other_cursors
@@ -125,6 +125,7 @@ table Call       | changes: List<Row> {
   rejoin_range   | [(:numbered, none)]
   update_range   | [(:sleeping, none)]
   walk           | []
+  restart        | []
 }
 
 // The job is in sleeping, owned and numbered, before and after.
@@ -152,6 +153,13 @@ fn make(call: Call, edit pool: Pool<Jobs>, id: Id<Jobs>) fails Refusal {
     :rejoin_range => pool.move_range(Range { tree: :numbered }, :numbered)
     :update_range => pool.update_range(Range { tree: :numbered }, (edit job) => job.deadline += 1)
     :walk => pool.walk(:sleeping, (edit _, _) => {})
+    :restart => {
+      cursor = pool.open_cursor(:ready)
+      pool.restart_cursor(cursor, :owned, 1)
+      _ = pool.restart_cursor_at(cursor, id, :numbered)
+      pool.restart_cursor_at_key(cursor, :sleeping, 0)
+      pool.close_cursor(cursor)
+    }
   }
 }
 

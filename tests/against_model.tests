@@ -161,6 +161,7 @@ test "cursors keep their places while many others come and go" (seed: u64) {
       for _ in 0..3 { trial.add() }
       for _ in 0..trial.rng.below(20) { trial.reopen_cursor() }
       for _ in 0..trial.rng.below(20) { trial.close_cursor(trial.rng.below(trial.cursor_count)) }
+      for _ in 0..trial.rng.below(20) { trial.restart_cursor() }
       trial.run(0, 4)
       trial.compare_steps()
     }
@@ -202,7 +203,7 @@ fn Trial.any_call(edit self) {
 }
 
 fn Trial.any_call_but_a_walk(edit self) {
-  match @rng.below(17) {
+  match @rng.below(18) {
     0..=2 => @add()
     3 => @remove()
     4..=5 => @join(leaving: none)
@@ -211,6 +212,7 @@ fn Trial.any_call_but_a_walk(edit self) {
     9..=11 => @set(@any_id())
     12 => @reopen_cursor()
     13..=15 => @step_cursor()
+    16 => @restart_cursor()
     else => @any_range_call()
   }
 }
@@ -420,6 +422,25 @@ fn Trial.reopen_cursor(edit self) {
   } else {
     @cursors[number] = @pool.open_cursor(row.0, row.1)
     @model.open(number, row, none)
+  }
+}
+
+// To the model, restarting a cursor is the same as opening it.
+fn Trial.restart_cursor(edit self) {
+  number = @rng.below(@cursor_count)
+  row = all_rows<L>()[@rng.below(all_rows<L>().size)]
+  (id, record) = (@any_id(), @any_record())
+  cursor = @cursors.get(number) else return
+  if is_tree(row.0) and @rng.below(3) == 0 {
+    @pool.restart_cursor_at_key(cursor, row.0, row.0.key(record))
+    @model.open_at_key(number, row.0, row.0.key(record))
+  } else if @rng.below(3) == 0 {
+    @pool.restart_cursor(cursor, row.0, row.1)
+    @model.open(number, row, none)
+  } else {
+    home = all_rows<L>().first_where(other => other.0 == row.0 and @model.members(other).has(id))
+    expect @pool.restart_cursor_at(cursor, id, row.0) == (home is not none)
+    if home is some(found) { @model.open(number, found, id) }
   }
 }
 

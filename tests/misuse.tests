@@ -38,6 +38,10 @@ test "a list can't be searched by key, even if it's empty" {
   expect panic_of(pool, (edit jobs) => _ = jobs.first_at_least(list, 0)) == message
   expect panic_of(pool, (edit jobs) => _ = jobs.last_at_most(list, 0)) == message
   expect panic_of(pool, (edit jobs) => _ = jobs.open_cursor_at_key(list, 0)) == message
+  expect panic_of(
+    pool,
+    (edit jobs) => jobs.restart_cursor_at_key(jobs.open_cursor(:sleeping), list, 0),
+  ) == message
 }
 
 test "a list has no ranges, not even unbounded or empty ones" {
@@ -79,6 +83,10 @@ test "a call needs a group that the collection has, and no group if it has none"
   expect panic_of(pool, (edit jobs) => _ = jobs.last(collection, group)) == message
   expect panic_of(pool, (edit jobs) => _ = jobs.members(collection, group)) == message
   expect panic_of(pool, (edit jobs) => _ = jobs.open_cursor(collection, group)) == message
+  expect panic_of(
+    pool,
+    (edit jobs) => jobs.restart_cursor(jobs.open_cursor(:sleeping), collection, group),
+  ) == message
   expect panic_of(pool, (edit jobs) => jobs.walk(collection, group, (edit _, _) => {})) == message
 }
 
@@ -94,15 +102,20 @@ fn foreign_cursor(edit pool: Pool<Jobs>, in_a_gap: Bool) -> Cursor<Jobs> {
   other.open_cursor(:ready)
 }
 
-test "a cursor that the pool doesn't have can't be used or closed" {
-  pool = Pool<Jobs>.new(9)
-  (in_a_gap, call) = (each(false, true), each(0..4))
+test "a cursor that the pool doesn't have can't be used, restarted or closed" {
+  var pool = Pool<Jobs>.new(9)
+  id = pool.add(Job { number: 1 }, [:ready])
+  (in_a_gap, call) = (each(false, true), each(0..8))
   message = panic_of(pool, (edit jobs) => {
     cursor = foreign_cursor(edit jobs, in_a_gap)
     match call {
       0 => _ = jobs.current(cursor)
       1 => _ = jobs.step_forward(cursor)
       2 => _ = jobs.step_backward(cursor)
+      3 => jobs.restart_cursor(cursor, :ready)
+      4 => _ = jobs.restart_cursor_at(cursor, id, :ready)
+      5 => _ = jobs.restart_cursor_at(cursor, id, :blocked)
+      6 => jobs.restart_cursor_at_key(cursor, :sleeping, 0)
       else => jobs.close_cursor(cursor)
     }
   })
