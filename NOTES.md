@@ -17,6 +17,7 @@ None.
 11. Emptying a pool allocates nothing.
 12. A cursor keeps its place and skips nothing, whatever other cursors are opened, closed or restarted.
 13. Restarting a cursor, stepping it, and moving a range anywhere but into a unique tree allocate nothing, and a user can have the compiler check that.
+14. A user's claims can say that a pool is valid, and each call keeps it so. Nothing else of the pool's insides is public.
 
 ## Other rules
 - Exclusion goes by the declaration. Two exclusive collections never hold the same record, even if their links happen not to overlap.

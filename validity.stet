@@ -3,8 +3,9 @@
 
 part of intrusive
 
-// A new pool is valid, and each call keeps it so. rules.stet says what follows from that.
-internal spec fn Pool.is_valid(self) -> Bool {
+// A new pool is valid, and each call keeps it so. The package's rules hold of a valid pool, so make
+// this a condition of your own claims. rules.stet says what follows from it.
+pub spec fn Pool.is_valid(self) -> Bool {
   packed.is_lossless<L.Record>()
     and @is_threaded()
     and every collection: L { @is_up_to_date(collection) }

@@ -1,6 +1,7 @@
 #!/bin/sh
 # Checks that a program which imports the package can use its rules, in a function that's given a
-# pool. Run it from the package's folder. It can take several minutes.
+# pool. Its first two functions are the README's. Run it from the package's folder. It takes a few
+# minutes.
 set -eu
 
 package=$PWD
@@ -35,20 +36,7 @@ Jobs is Layout {
   fn group(self, job: Job) -> Int { job.owner }
 }
 
-fn block(edit pool: Pool<Jobs>, id: Id<Jobs>) {
-  claim if (old pool).is_valid() and succeeds { pool.is_in(id, :blocked) and pool.is_valid() }
-
-  pool.move(id, :ready, :blocked)
-}
-
-fn start_blocked(job: Job) -> Bool {
-  claim if succeeds { result }
-
-  var pool = Pool<Jobs>.new(9)
-  id = pool.add(job, [:ready])
-  block(edit pool, id)
-  pool.is_in(id, :blocked)
-}
+$(sed -n '/^fn block(/,/^}/p; /^fn starts_blocked(/,/^}/p' "$package/README.md")
 
 // Each call that changes a pool has to leave it valid for the user's next one, even if it fails.
 fn change_one(edit pool: Pool<Jobs>, job: Job) {
@@ -113,7 +101,7 @@ fn main() {
   use_cursors(edit pool, pool.add(job))
   drain(edit pool, pool.open_cursor(:ready))
   drain_by_walking(edit pool)
-  Console.print("{start_blocked(job)}")
+  Console.print("{starts_blocked(job)}")
 }
 END
 
