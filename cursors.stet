@@ -82,7 +82,9 @@ fn Pool.place_before(self, tree: L, key: L.Key) -> Place<L.Key> {
 pub fn Pool.close_cursor(edit self, take cursor: Cursor<L>) {
   if @marks.get(cursor.index) is not some(some(_)) { panic(foreign) }
   @marks[cursor.index] = none
-  @rosters.move(cursor.index, @gap_roster())
+
+  // Gaps at the end are dropped, so the last needn't go on their roster first.
+  if cursor.index < @marks.size - 1 { @rosters.move(cursor.index, @gap_roster()) }
   while @marks.last() is some(none) {
     _ = @marks.pop()
     @rosters.pop()

@@ -269,7 +269,7 @@ pub fn Pool.clear(edit self) -> ignorable Size {
   }
 
   count = @size()
-  @move_cursors_off_all()
+  if not @marks.is_empty() { @move_cursors_off_all() }
   @slots.clear()
   @chains.fill(Chain.empty())
   proof if was.is_valid() { threads.empty_chains_are_right(@threads()) }

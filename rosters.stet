@@ -8,7 +8,9 @@ pub type Rosters { firsts: List<Size?> = [], entries: List<Entry> = [] }
 pub fn Rosters.new() -> Rosters { Rosters {} }
 
 // Adds empty rosters until there are this many.
-pub inline fn Rosters.grow_to(edit self, count: Size) { @firsts.grow_to(count, none) }
+pub inline fn Rosters.grow_to(edit self, count: Size) {
+  if @firsts.size < count { @firsts.grow_to(count, none) }
+}
 
 // Adds the next index, and puts it on a roster.
 pub inline fn Rosters.push(edit self, roster: Size) {
