@@ -1,37 +1,29 @@
 import intrusive { Id, Pool }
-import ./jobs { Job, Jobs, numbers }
+import ./jobs { Job, Jobs, cursor_on, five_jobs, numbers }
 
-// Jobs 0 to 4, with the deadlines 0, 10, 20, 30 and 40.
-fn five_jobs() -> (Pool<Jobs>, List<Id<Jobs>>) {
-  var pool = Pool<Jobs>.new(9)
-  ids = List.filled_by(5, number => pool.add(Job { number, deadline: number * 10 }, [
-    :ready,
-    :by_deadline,
-  ]))
-  (pool, ids)
-}
+const queued: List<Jobs> = [:ready, :by_deadline]
 
 test "cursors survive the removal of their record and both of its neighbors" {
-  var (pool, ids) = five_jobs()
+  var (pool, ids) = five_jobs(queued)
   collection = each(Jobs.ready, Jobs.by_deadline)
-  ahead = pool.open_cursor_at(ids[2], collection) else panic("it's a member")
-  back = pool.open_cursor_at(ids[2], collection) else panic("it's a member")
-  expect pool.current(ahead) == ids[2]
-  for number in [2, 1, 3] { _ = pool.remove(ids[number]) }
+  ahead = cursor_on(edit pool, ids[3], collection)
+  back = cursor_on(edit pool, ids[3], collection)
+  expect pool.current(ahead) == ids[3]
+  for number in [3, 2, 4] { _ = pool.remove(ids[number]) }
 
   // These take the three slots that were just vacated.
-  for number in 5..8 { _ = pool.add(Job { number }, [:blocked]) }
+  for number in 6..9 { _ = pool.add(Job { number }, [:blocked]) }
   expect pool.current(ahead) is none
-  expect pool.step_forward(ahead) == ids[4] and pool.step_backward(back) == ids[0]
+  expect pool.step_forward(ahead) == ids[5] and pool.step_backward(back) == ids[1]
 }
 
 test "in a tree, a cursor keeps its place by the key that its record had" {
-  var (pool, ids) = five_jobs()
-  ahead = pool.open_cursor_at(ids[2], :by_deadline) else panic("it's a member")
-  back = pool.open_cursor_at(ids[2], :by_deadline) else panic("it's a member")
-  pool.update(ids[2], (edit job) => job.deadline = 99)
-  earlier = pool.add(Job { number: 5, deadline: 19 }, [:by_deadline])
-  equal = pool.add(Job { number: 6, deadline: 20 }, [:by_deadline])
+  var (pool, ids) = five_jobs(queued)
+  ahead = cursor_on(edit pool, ids[4], :by_deadline)
+  back = cursor_on(edit pool, ids[4], :by_deadline)
+  pool.update(ids[4], (edit job) => job.deadline = 99)
+  earlier = pool.add(Job { number: 6, deadline: 29 }, [:by_deadline])
+  equal = pool.add(Job { number: 7, deadline: 30 }, [:by_deadline])
   expect pool.step_forward(ahead) == equal and pool.step_backward(back) == earlier
 }
 
@@ -47,17 +39,18 @@ test "a cursor that has run out finds what's added later" {
 }
 
 test "a walk can move each record to a collection that shares its links" {
-  var (pool, ids) = five_jobs(), visited = List<Id<Jobs>>()
+  var (pool, ids) = five_jobs(queued), visited = List<Id<Jobs>>()
   pool.walk(:ready, (edit jobs, id) => {
     visited.push(id)
     jobs.move(id, :ready, :sleeping)
   })
 
-  expect visited == ids and numbers(pool, :sleeping) == [0, 1, 2, 3, 4] and pool.count(:ready) == 0
+  expect visited == ids.values()
+  expect numbers(pool, :sleeping) == [1, 2, 3, 4, 5] and pool.count(:ready) == 0
 }
 
 test "no cursor is left behind by closing them in any order, or by a walk that fails" {
-  var (pool, _) = five_jobs()
+  var (pool, _) = five_jobs(queued)
   before = pool
   first = pool.open_cursor(:ready)
   second = pool.open_cursor(:owned, 1)
@@ -70,19 +63,18 @@ test "no cursor is left behind by closing them in any order, or by a walk that f
 }
 
 test "a walk that ends leaves no cursor behind" {
-  var (pool, _) = five_jobs()
+  var (pool, _) = five_jobs(queued)
   before = pool
   pool.walk(:ready, (edit _, _) => {})
   expect pool == before
 }
 
 test "any number of cursors survive the removal of one record" {
-  var (pool, ids) = five_jobs()
-  cursors =
-    List.filled_by(300, _ => pool.open_cursor_at(ids[2], :ready) else panic("it's a member"))
-  _ = pool.remove(ids[2])
-  _ = pool.add(Job { number: 5 }, [:blocked])
+  var (pool, ids) = five_jobs(queued)
+  cursors = List.filled_by(300, _ => cursor_on(edit pool, ids[3], :ready))
+  _ = pool.remove(ids[3])
+  _ = pool.add(Job { number: 6 }, [:blocked])
   for cursor in cursors {
-    expect pool.current(cursor) is none and pool.step_forward(cursor) == ids[3]
+    expect pool.current(cursor) is none and pool.step_forward(cursor) == ids[4]
   }
 }

@@ -1,6 +1,6 @@
-// The layout that most of the tests use.
+// The layout and the jobs that most of the tests use.
 
-import intrusive { Id, Kind, Layout, Pool }
+import intrusive { Cursor, Id, Kind, Layout, Pool, Range }
 import ./model { Sample }
 
 pub data Job { number: Int, owner: Int = 0, deadline: Int = 0, parent: Id<Jobs>? = none }
@@ -29,6 +29,32 @@ pub Jobs is Layout {
 }
 
 pub Jobs is Sample { cases = Jobs.all.list() }
+
+pub const usual: List<Jobs> = [:sleeping, :owned, :by_number]
+
+// Jobs 1 to 5 have the deadlines 10, 20, 20, 30 and 40, and the owners 0, 1, 0, 1 and 0.
+pub fn usual_job(number: Int) -> Job {
+  deadlines = [10, 20, 20, 30, 40]
+  Job { number, owner: (number - 1) % 2, deadline: deadlines[number - 1] }
+}
+
+// Adds jobs 1 to 5 to a new pool, in that order. Returns it, and the id for each number.
+pub fn five_jobs(
+  collections: [Jobs] = usual,
+  capacity: u32 = 9,
+) -> (Pool<Jobs>, Map<Int, Id<Jobs>>) {
+  var pool = Pool<Jobs>.new(capacity), ids = Map<Int, Id<Jobs>>()
+  for number in 1..=5 { ids[number] = pool.add(usual_job(number), collections) }
+  (pool, ids)
+}
+
+pub fn cursor_on(edit pool: Pool<Jobs>, id: Id<Jobs>, collection: Jobs) -> Cursor<Jobs> {
+  pool.open_cursor_at(id, collection) else panic("it's a member")
+}
+
+pub fn between(tree: Jobs, low: Int, high: Int) -> Range<Jobs> {
+  Range { tree, lower: :included(low), upper: :included(high) }
+}
 
 // The numbers of a collection's jobs, in order.
 pub fn numbers(pool: Pool<Jobs>, collection: Jobs, group: Int? = none) -> List<Int> {

@@ -1,53 +1,8 @@
-import intrusive { Cursor, Id, Kind, Layout, Pool, Range }
-
-data Job { number: Int, owner: Int, deadline: Int }
-type Jobs = ready | sleeping | owned | numbered | booked
-
-Jobs is Layout {
-  Record = Job
-  exclusive = [[:ready, :sleeping]]
-
-  fn kind(self) -> Kind {
-    match self {
-      :ready => :list
-      :sleeping => :tree
-      :owned => :lists(2)
-      :numbered | :booked => :unique_tree
-    }
-  }
-
-  fn key(self, job: Job) -> Int {
-    if self == :numbered { job.number } else { job.deadline }
-  }
-
-  fn group(self, job: Job) -> Int { job.owner }
-}
-
-// Jobs 1 to 5 have the deadlines 10, 20, 20, 30 and 40, and the owners 0, 1, 0, 1 and 0.
-fn five_jobs() -> (Pool<Jobs>, Map<Int, Id<Jobs>>) {
-  var pool = Pool<Jobs>.new(9), ids = Map<Int, Id<Jobs>>()
-  for i, deadline in [10, 20, 20, 30, 40] {
-    job = Job { number: i + 1, owner: i % 2, deadline }
-    ids[job.number] = pool.add(job, [:sleeping, :owned, :numbered])
-  }
-
-  (pool, ids)
-}
-
-fn between(tree: Jobs, low: Int, high: Int) -> Range<Jobs> {
-  Range { tree, lower: :included(low), upper: :included(high) }
-}
-
-fn numbers(pool: Pool<Jobs>, collection: Jobs, group: Int? = none) -> List<Int> {
-  pool.members(collection, group).map(((_, job)) => job.number)
-}
+import intrusive { Pool, Range }
+import ./jobs { Job, Jobs, between, cursor_on, five_jobs, numbers, owner_count }
 
 fn deadlines(pool: Pool<Jobs>) -> List<Int> {
   pool.members(:sleeping).map(((_, job)) => job.deadline)
-}
-
-fn cursor_on(edit pool: Pool<Jobs>, id: Id<Jobs>, collection: Jobs) -> Cursor<Jobs> {
-  pool.open_cursor_at(id, collection) else panic("it's a member")
 }
 
 test "a range is read in order or in reverse, and counted" {
@@ -62,7 +17,7 @@ test "a range is read in order or in reverse, and counted" {
     (Range { tree: :sleeping, lower: :excluded(20), upper: :excluded(20) }, []),
     (Range { tree: :sleeping, lower: :excluded(Int.max_value()) }, []),
     (between(:sleeping, Int.min_value(), Int.max_value()), [1, 2, 3, 4, 5]),
-    (Range { tree: :booked }, []),
+    (Range { tree: :by_deadline }, []),
   ]
   (range, expected) = each(cases)
   members = expected.map(number => (ids[number], pool.get(ids[number]) else panic("it was added")))
@@ -89,10 +44,11 @@ test "a cursor's key decides which side of it a new record is on" {
 }
 
 test "a cursor at a key of an empty tree waits there" {
-  var (pool, ids) = five_jobs()
-  cursor = pool.open_cursor_at_key(:booked, 25)
+  var (pool, ids) = five_jobs([:owned])
+  (tree, key) = each((Jobs.by_deadline, 25), (Jobs.by_number, 3))
+  cursor = pool.open_cursor_at_key(tree, key)
   expect pool.step_forward(cursor) is none and pool.step_backward(cursor) is none
-  for number in [5, 1, 4, 2] { pool.join(ids[number], :booked) }
+  for number in [5, 1, 4, 2] { pool.join(ids[number], tree) }
   expect pool.step_forward(cursor) == ids[4]
 }
 
@@ -123,16 +79,18 @@ test "moving a range wakes its jobs in order, and a cursor stays behind" {
   expect pool.move_range(Range { tree: :sleeping, upper: :included(20) }, :ready) == 3
   expect numbers(pool, :ready) == [1, 2, 3] and numbers(pool, :sleeping) == [4, 5]
   expect numbers(pool, :owned, 0) == [1, 3, 5] and numbers(pool, :owned, 1) == [2, 4]
-  expect numbers(pool, :numbered) == [1, 2, 3, 4, 5]
+  expect numbers(pool, :by_number) == [1, 2, 3, 4, 5]
   expect pool.current(cursor) is none and pool.step_forward(cursor) == ids[4]
 }
 
 test "a range can't bring the same key into a unique tree twice" {
-  var (pool, ids) = five_jobs()
+  var (pool, ids) = five_jobs([:sleeping, :owned])
+  pool.update(ids[3], (edit job) => job.number = 2)
   cursor = cursor_on(edit pool, ids[1], :sleeping)
   before = pool
-  expect pool.move_range(Range { tree: :sleeping }, :booked) fails :duplicate_key(Int(Jobs.booked))
-  expect pool.count(:booked) == 0 and numbers(pool, :sleeping) == [1, 2, 3, 4, 5]
+  all = Range<Jobs> { tree: :sleeping }
+  expect pool.move_range(all, :by_number) fails :duplicate_key(Int(Jobs.by_number))
+  expect pool.count(:by_number) == 0 and numbers(pool, :sleeping) == [1, 2, 2, 4, 5]
   expect pool.current(cursor) == ids[1] and pool == before
 }
 
@@ -140,17 +98,18 @@ test "no record of a range moves if the last one is excluded" {
   var (pool, ids) = five_jobs()
   for number in [1, 2] { pool.leave(ids[number], :sleeping) }
   before = pool
-  expect pool.move_range(between(:numbered, 1, 3), :ready) fails :excluded_by(Int(Jobs.sleeping))
-  expect pool.count(:ready) == 0 and numbers(pool, :numbered) == [1, 2, 3, 4, 5]
+  expect pool.move_range(between(:by_number, 1, 3), :ready) fails :excluded_by(Int(Jobs.sleeping))
+  expect pool.count(:ready) == 0 and numbers(pool, :by_number) == [1, 2, 3, 4, 5]
   expect pool == before
 }
 
 test "a range's records go to the back of their own groups, if those all exist" {
   var (pool, ids) = five_jobs()
   for number in [1, 2, 3] { pool.leave(ids[number], :owned) }
-  pool.update(ids[3], (edit job) => job.owner = 2)
-  expect pool.move_range(between(:numbered, 1, 3), :owned) fails :no_such_group(Int(Jobs.owned), 2)
-  expect pool.move_range(between(:numbered, 1, 2), :owned) == 2
+  pool.update(ids[3], (edit job) => job.owner = owner_count)
+  range = between(:by_number, 1, 3)
+  expect pool.move_range(range, :owned) fails :no_such_group(Int(Jobs.owned), owner_count)
+  expect pool.move_range(between(:by_number, 1, 2), :owned) == 2
   expect numbers(pool, :owned, 0) == [5, 1] and numbers(pool, :owned, 1) == [4, 2]
 }
 
@@ -190,16 +149,17 @@ test "each record is changed once, even if it's put further on in the range" {
 
 test "a run of unique keys can be shifted" {
   var (pool, _) = five_jobs()
-  range = Range<Jobs> { tree: :numbered, lower: :included(2) }
+  range = Range<Jobs> { tree: :by_number, lower: :included(2) }
   expect pool.update_range(range, (edit job) => job.number += 1) == 4
-  expect numbers(pool, :numbered) == [1, 3, 4, 5, 6]
+  expect numbers(pool, :by_number) == [1, 3, 4, 5, 6]
 }
 
 test "two unique keys can be swapped" {
   var (pool, _) = five_jobs()
   range = between(:sleeping, 20, 20)
   expect pool.update_range(range, (edit job) => job.number = 5 - job.number) == 2
-  expect numbers(pool, :sleeping) == [1, 3, 2, 4, 5] and numbers(pool, :numbered) == [1, 2, 3, 4, 5]
+  expect numbers(pool, :sleeping) == [1, 3, 2, 4, 5]
+    and numbers(pool, :by_number) == [1, 2, 3, 4, 5]
 }
 
 test "a change is refused if a unique key would be there twice at the end" {
@@ -208,9 +168,9 @@ test "a change is refused if a unique key would be there twice at the end" {
 
   // The key is held outside the range, is new to both, or is kept by a record of the range.
   (low, high, step, least) = each((2, 4, 1, 0), (1, 2, 0, 9), (1, 2, 0, 2))
-  expect pool.update_range(between(:numbered, low, high), (edit job) => {
+  expect pool.update_range(between(:by_number, low, high), (edit job) => {
     job.number = max(job.number + step, least)
-  }) fails :duplicate_key(Int(Jobs.numbered))
+  }) fails :duplicate_key(Int(Jobs.by_number))
 
   expect pool == before
 }
@@ -229,9 +189,9 @@ test "an edit that fails, or a group that doesn't exist, changes nothing" {
 
   expect deadlines(pool) == [10, 20, 20, 30, 40] and pool == before
 
-  expect pool.update_range(all, (edit job) => job.owner += 1) fails :no_such_group(
+  expect pool.update_range(all, (edit job) => job.owner += owner_count - 1) fails :no_such_group(
     Int(Jobs.owned),
-    2,
+    owner_count,
   )
   expect numbers(pool, :owned, 0) == [1, 3, 5] and pool == before
 }

@@ -1,20 +1,5 @@
-import intrusive { Cursor, Id, Pool }
-import ./jobs { Job, Jobs }
-
-// Jobs 1 to 5 have the deadlines 10, 20, 20, 30 and 40, and the owners 0, 1, 0, 1 and 0.
-fn five_jobs() -> (Pool<Jobs>, Map<Int, Id<Jobs>>) {
-  var pool = Pool<Jobs>.new(9), ids = Map<Int, Id<Jobs>>()
-  for i, deadline in [10, 20, 20, 30, 40] {
-    job = Job { number: i + 1, owner: i % 2, deadline }
-    ids[job.number] = pool.add(job, [:sleeping, :owned, :by_number])
-  }
-
-  (pool, ids)
-}
-
-fn cursor_on(edit pool: Pool<Jobs>, id: Id<Jobs>) -> Cursor<Jobs> {
-  pool.open_cursor_at(id, :sleeping) else panic("it's a member")
-}
+import intrusive { Cursor, Pool }
+import ./jobs { Job, Jobs, cursor_on, five_jobs }
 
 // Steps a cursor to the end, and returns the numbers of the jobs that it met.
 fn numbers_ahead(edit pool: Pool<Jobs>, cursor: Cursor<Jobs>) -> List<Int> {
@@ -28,7 +13,7 @@ fn numbers_ahead(edit pool: Pool<Jobs>, cursor: Cursor<Jobs>) -> List<Int> {
 
 test "a cursor that was kept over emptying sees the whole next batch once it's restarted" {
   var (pool, ids) = five_jobs()
-  cursor = cursor_on(edit pool, ids[5])
+  cursor = cursor_on(edit pool, ids[5], :sleeping)
   pool.clear()
   for i, deadline in [5, 40, 45] { _ = pool.add(Job { number: i + 6, deadline }, [:sleeping]) }
   expect numbers_ahead(edit pool, cursor) == [7, 8]
@@ -38,7 +23,8 @@ test "a cursor that was kept over emptying sees the whole next batch once it's r
 
 test "a restarted cursor follows its new collection, and no other cursor moves" {
   var (pool, ids) = five_jobs()
-  (first, second) = (cursor_on(edit pool, ids[2]), cursor_on(edit pool, ids[2]))
+  first = cursor_on(edit pool, ids[2], :sleeping)
+  second = cursor_on(edit pool, ids[2], :sleeping)
   expect pool.restart_cursor_at(first, ids[3], :owned) and pool.current(first) == ids[3]
   for number in [3, 2] { _ = pool.remove(ids[number]) }
   expect pool.current(first) is none and pool.current(second) is none
@@ -49,7 +35,7 @@ test "a restarted cursor follows its new collection, and no other cursor moves" 
 
 test "a cursor stays as it was if the record isn't in the collection" {
   var (pool, ids) = five_jobs()
-  cursor = cursor_on(edit pool, ids[2])
+  cursor = cursor_on(edit pool, ids[2], :sleeping)
   _ = pool.remove(ids[5])
   (id, collection) = each((ids[2], Jobs.ready), (ids[5], Jobs.sleeping))
   expect not pool.restart_cursor_at(cursor, id, collection)
@@ -58,7 +44,7 @@ test "a cursor stays as it was if the record isn't in the collection" {
 
 test "a cursor can be restarted in any group" {
   var (pool, ids) = five_jobs()
-  cursor = cursor_on(edit pool, ids[2])
+  cursor = cursor_on(edit pool, ids[2], :sleeping)
   groups: List<List<Int>> = [[1, 3, 5], [2, 4], []]
   for group, numbers in groups {
     pool.restart_cursor(cursor, :owned, group)
