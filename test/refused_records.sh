@@ -45,3 +45,8 @@ Item is intrusive.Packed { may read, build; skip cache }' 'no field can be skipp
 
 refuses 'data Item { name: Text }' 'Packed'
 refuses 'data Item { numbers: List<Int> }' 'Packed'
+
+accepts 'import time
+data Item { day: time.Date, start: time.TimeOfDay, at: Moment, wait: Duration, tick: MonotonicTime }'
+refuses 'import time
+data Item { at: time.Timestamp }' 'Packed'

@@ -1,4 +1,5 @@
-import intrusive { Pool }
+import intrusive { Kind, Layout, Pool }
+import time
 import ./jobs { Job, Jobs }
 
 test "a record reads back until it's removed" {
@@ -57,4 +58,23 @@ test "pools are unequal if they differ in a record, a list's order or a cursor" 
   }
 
   expect pool != before
+}
+
+data Meeting { day: time.Date, start: time.TimeOfDay }
+type Meetings = agenda
+
+Meetings is Layout {
+  Record = Meeting
+  fn kind(self) -> Kind { :list }
+}
+
+test "a date and a time of day read back" {
+  var pool = Pool<Meetings>.new(1)
+  meeting = Meeting {
+    day: time.Date { year: 2028, month: 2, day: 29 },
+    start: time.TimeOfDay { hour: 23, minute: 59, second: 59, ms: 0 },
+  }
+
+  id = pool.add(meeting, [:agenda])
+  expect pool.get(id) == meeting
 }
