@@ -2,187 +2,155 @@
 
 import intrusive { Bound, Cursor, Id, Layout, Pool, Position, Range, Refusal }
 import random { Rng }
-import ./jobs { Job, Jobs, owner_count }
-import ./model { Model, Sample, all_rows, is_tree, position_of }
-import ./parcels { Parcel, Parcels, shelf_count, van_count }
+import ./draws { Drawn }
+import ./jobs { Jobs }
+import ./model { Model, Row, all_rows, is_tree, position_of }
+import ./parcels { Parcels }
 
-// There are few records and few keys, so that calls often meet.
+// There are few records, so that calls often meet.
 const room = 14
-const key_count = 12
 
 // The number of the model's cursor that follows a walk.
 const walker = -1
 
-// Makes a random record, which may hold the id, and may keep some fields of the other record.
-type Draw<L: Layout> = fn(edit Rng, Id<L>, L.Record?) -> L.Record
-
-type Trial<L: Sample + Layout of Equal> {
+type Trial<L: Drawn> {
   pool: Pool<L>,
   model: Model<L>,
-  draw: Draw<L>,
   rng: Rng,
+  // This many fillers take the lowest slots, so that the trial's links need all of their bytes.
+  filler_count: Int,
   removed: List<Id<L>>,
-  cursors: Map<Int, Cursor<L>>,
-  cursor_count: Int = 4,
+  cursors: Map<Int, Cursor<L>> = Map(),
+  cursor_count: Int,
 }
 
-// `unused` fillers take the lowest slots, so that the trial's links need all of their bytes.
-fn Trial.new(take draw: Draw<L>, filler: L.Record, seed: u64, unused: Int) -> Trial<L> {
-  var pool = Pool<L>.new(u32(unused + room))
-  gone = pool.add(filler)
+fn Trial.new(seed: u64, filler_count: Int = 0, cursor_count: Int = 4) -> Trial<L> {
+  var pool = Pool<L>.new(u32(filler_count + room))
+  gone = pool.add(L.filler())
   _ = pool.remove(gone)
-  for _ in 0..unused { _ = pool.add(filler) }
+  var trial = Trial {
+    pool,
+    model: Model<L>.new(),
+    rng: random.new(seed),
+    filler_count,
+    removed: [gone],
+    cursor_count,
+  }
 
-  Trial { pool, model: Model.new(), draw, rng: random.new(seed), removed: [gone], cursors: Map() }
+  trial.add_fillers()
+  trial
 }
 
-fn run_trial<L: Sample + Layout of Equal>(
-  take draw: Draw<L>,
-  filler: L.Record,
-  seed: u64,
-  unused: Int,
-  calls: Int,
-) {
-  var trial = Trial<L>.new(draw, filler, seed, unused)
-  trial.run(unused, calls)
+fn Trial.add_fillers(edit self) {
+  for _ in 0..@filler_count { _ = @pool.add(L.filler()) }
 }
 
-fn Trial.run(edit self, unused: Int, calls: Int) {
+// Makes random calls, and compares the pool with the model after each.
+fn Trial.run(edit self, calls: Int) {
   for _ in 0..calls {
     @any_call()
     @compare()
-    expect @pool.size() == unused + @model.records.size
-    if unused == 0 {
+    expect @pool.size() == @filler_count + @model.records.size
+    if @filler_count == 0 {
       ids = @pool.ids().list()
       expect ids.size == @model.records.size and Set.of(ids) == Set.of(@model.records.keys())
     }
   }
 }
 
-// It's sometimes one that has no list.
-fn any_group(edit rng: Rng, count: Int) -> Int {
-  if rng.below(12) == 0 { count } else { rng.below(count) }
+test "a pool with 1-byte links agrees with the model" (seed: u64) {
+  var trial = Trial<Jobs>.new(seed)
+  trial.run(calls: 300)
 }
 
-// If there's an earlier key, it's kept half of the time.
-fn any_key(edit rng: Rng, earlier: Int?) -> Int {
-  if earlier is some(key) and rng.below(2) == 0 { key } else { rng.below(key_count) }
+test "a pool with 2-byte links agrees with the model" (seed: u64) {
+  var trial = Trial<Jobs>.new(seed, filler_count: 250)
+  trial.run(calls: 300)
 }
 
-fn any_job(edit rng: Rng, parent: Id<Jobs>, like: Job?) -> Job {
-  Job {
-    number: any_key(edit rng, like?.number),
-    owner: any_group(edit rng, owner_count),
-    deadline: any_key(edit rng, like?.deadline),
-    parent,
-  }
+test "a pool with 3-byte links agrees with the model" {
+  var trial = Trial<Jobs>.new(seed: 1, filler_count: 65_530)
+  trial.run(calls: 3000)
 }
 
-fn any_parcel(edit rng: Rng, _parent: Id<Parcels>, like: Parcel?) -> Parcel {
-  Parcel {
-    barcode: any_key(edit rng, like?.barcode),
-    locker: any_key(edit rng, like?.locker),
-    grams: any_key(edit rng, like?.grams),
-    shelf: u8(any_group(edit rng, shelf_count)),
-    van: u8(any_group(edit rng, van_count)),
-  }
+test "parcels with 1-byte links agree with the model" (seed: u64) {
+  var trial = Trial<Parcels>.new(seed)
+  trial.run(calls: 300)
 }
 
-fn try_jobs(seed: u64, unused: Int, calls: Int) {
-  run_trial<Jobs>(any_job, Job { number: 0 }, seed, unused, calls)
+test "parcels with wider links agree with the model" {
+  var trial = Trial<Parcels>.new(seed: 1, filler_count: each(250, 65_530))
+  trial.run(calls: 3000)
 }
-
-fn try_parcels(seed: u64, unused: Int, calls: Int) {
-  run_trial<Parcels>(any_parcel, Parcel { barcode: 0 }, seed, unused, calls)
-}
-
-test "a pool with 1-byte links agrees with the model" (seed: u64) { try_jobs(seed, 0, 300) }
-test "a pool with 2-byte links agrees with the model" (seed: u64) { try_jobs(seed, 250, 300) }
-test "a pool with 3-byte links agrees with the model" { try_jobs(1, 65_530, 3000) }
-test "parcels with 1-byte links agree with the model" (seed: u64) { try_parcels(seed, 0, 300) }
-test "parcels with wider links agree with the model" { try_parcels(1, each(250, 65_530), 3000) }
 
 test "ranges of a crowded pool of jobs agree with the model" (seed: u64) {
-  var trial = Trial<Jobs>.new(any_job, Job { number: 0 }, seed, 0)
-  for _ in 0..40 { trial.crowded_range_call() }
+  run_crowded_ranges(Trial<Jobs>.new(seed))
 }
 
 test "ranges of a crowded pool of parcels agree with the model" (seed: u64) {
-  var trial = Trial<Parcels>.new(any_parcel, Parcel { barcode: 0 }, seed, 0)
-  for _ in 0..40 { trial.crowded_range_call() }
+  run_crowded_ranges(Trial<Parcels>.new(seed))
 }
 
-test "batches of jobs agree with the model" (seed: u64) {
-  run_batches<Jobs>(any_job, Job { number: 0 }, seed, 0)
+// Other trials' ranges are short. This fills the collections first, and then looks at where every
+// cursor has ended up.
+fn run_crowded_ranges<L: Drawn>(take trial: Trial<L>) {
+  for _ in 0..40 {
+    for _ in 0..4 {
+      trial.add()
+      for _ in 0..3 { trial.join() }
+      trial.step_cursor()
+    }
+
+    trial.reopen_cursor()
+    trial.any_range_call()
+    trial.compare()
+    trial.compare_steps()
+  }
 }
 
-test "batches of parcels agree with the model" (seed: u64) {
-  run_batches<Parcels>(any_parcel, Parcel { barcode: 0 }, seed, 0)
-}
+test "batches of jobs agree with the model" (seed: u64) { run_batches(Trial<Jobs>.new(seed)) }
+test "batches of parcels agree with the model" (seed: u64) { run_batches(Trial<Parcels>.new(seed)) }
 
 test "batches with wider links agree with the model" {
-  run_batches<Parcels>(any_parcel, Parcel { barcode: 0 }, 1, each(250, 65_530))
+  run_batches(Trial<Parcels>.new(seed: 1, filler_count: each(250, 65_530)))
 }
 
 // Empties the pool between batches of random calls. Cursors and old ids are kept for the next one.
-fn run_batches<L: Sample + Layout of Equal>(
-  take draw: Draw<L>,
-  filler: L.Record,
-  seed: u64,
-  unused: Int,
-) {
-  var trial = Trial<L>.new(draw, filler, seed, unused)
+fn run_batches<L: Drawn>(take trial: Trial<L>) {
   for _ in 0..6 {
     for _ in 0..trial.rng.below(4 * room) { trial.add() }
     trial.compare_steps()
     for _ in 0..trial.cursor_count { trial.reopen_cursor() }
-    trial.run(unused, trial.rng.below(50))
-
-    trial.clear(unused)
-    for _ in 0..unused { _ = trial.pool.add(filler) }
+    trial.run(calls: trial.rng.below(50))
+    trial.clear()
   }
 }
 
-fn Trial.clear(edit self, unused: Int) {
+fn Trial.clear(edit self) {
   ids = @model.records.keys()
-  expect @pool.clear() == unused + ids.size
+  expect @pool.clear() == @filler_count + ids.size
   @model.clear()
   @removed += ids
   @compare()
   @compare_steps()
+  @add_fillers()
 }
 
 // In other trials, cursors seldom share a list or tree, and a closed one's place is soon taken.
 test "cursors keep their places while many others come and go" (seed: u64) {
-  var trial = Trial<Jobs>.new(any_job, Job { number: 0 }, seed, 0)
-  trial.cursor_count = 30
+  var trial = Trial<Jobs>.new(seed, cursor_count: 30)
   for _ in 0..3 {
     for _ in 0..12 {
       for _ in 0..3 { trial.add() }
       for _ in 0..trial.rng.below(20) { trial.reopen_cursor() }
       for _ in 0..trial.rng.below(20) { trial.close_cursor(trial.rng.below(trial.cursor_count)) }
       for _ in 0..trial.rng.below(20) { trial.restart_cursor() }
-      trial.run(0, 4)
+      trial.run(calls: 4)
       trial.compare_steps()
     }
 
-    trial.clear(0)
+    trial.clear()
   }
-}
-
-// Other trials' ranges are short. This fills the collections first, and then looks at where every
-// cursor has ended up.
-fn Trial.crowded_range_call(edit self) {
-  for _ in 0..4 {
-    @add()
-    for _ in 0..3 { @join(leaving: none) }
-    @step_cursor()
-  }
-
-  @reopen_cursor()
-  @any_range_call()
-  @compare()
-  @compare_steps()
 }
 
 // Looks at where each cursor would go next, in both directions.
@@ -206,8 +174,8 @@ fn Trial.any_call_but_a_walk(edit self) {
   match @rng.below(18) {
     0..=2 => @add()
     3 => @remove()
-    4..=5 => @join(leaving: none)
-    6..=7 => @join(leaving: @any_collection())
+    4..=5 => @join()
+    6..=7 => @move()
     8 => @leave()
     9..=11 => @set(@any_id())
     12 => @reopen_cursor()
@@ -228,6 +196,13 @@ fn Trial.any_range_call(edit self) {
 
 fn Trial.any_collection(edit self) -> L { L.cases[@rng.below(L.cases.size)] }
 
+fn Trial.any_row(edit self) -> Row<L> { all_rows<L>()[@rng.below(all_rows<L>().size)] }
+
+fn Trial.any_position(edit self, collection: L) -> Position<L> {
+  positions: [Position<L>; 4] = [:back, :front, :before(@any_id()), :after(@any_id())]
+  positions[if is_tree(collection) { 0 } else { @rng.below(4) }]
+}
+
 fn Trial.any_id(edit self) -> Id<L> {
   ids = @model.records.keys() + [@removed[@rng.below(@removed.size)]]
   ids[@rng.below(ids.size)]
@@ -235,7 +210,7 @@ fn Trial.any_id(edit self) -> Id<L> {
 
 fn Trial.any_record(edit self, like: L.Record? = none) -> L.Record {
   parent = @any_id()
-  @draw(edit @rng, parent, like)
+  L.draw(edit @rng, parent, like)
 }
 
 fn Trial.any_range(edit self) -> Range<L> {
@@ -286,27 +261,38 @@ fn Trial.remove(edit self) {
   @removed.push(id)
 }
 
-fn Trial.join(edit self, leaving: L?) {
-  id = @any_id()
-  to = @any_collection()
-  positions: [Position<L>; 4] = [:back, :front, :before(@any_id()), :after(@any_id())]
-  at = positions[if is_tree(to) { 0 } else { @rng.below(4) }]
-  var reasons: List<Refusal> = [:removed]
-  if @model.records.get(id) is some(record) {
-    held = @model.collections_of(id)
-    reasons = @model.objections(record, held.filter(other => other != leaving), to, id)
-    if leaving is some(from) and not held.has(from) { reasons.push(:not_in(position_of(from))) }
-    if @model.is_bad_position(id, to, at) { reasons.push(:bad_neighbor) }
+fn Trial.join(edit self) {
+  (id, to) = (@any_id(), @any_collection())
+  at = @any_position(to)
+  reasons = @reasons_not_to_join(id, to, at, leaving: none)
+  if accepts(reasons, () => @pool.join(id, to, at)) { @model.join(id, to, at) }
+}
+
+fn Trial.move(edit self) {
+  (from, id, to) = (@any_collection(), @any_id(), @any_collection())
+  at = @any_position(to)
+  var reasons = @reasons_not_to_join(id, to, at, leaving: from)
+  if @model.records.has(id) and not @model.collections_of(id).has(from) {
+    reasons.push(:not_in(position_of(from)))
   }
 
-  if leaving is some(from) {
-    if not accepts(reasons, () => @pool.move(id, from, to, at)) { return }
-    @model.leave(id, from)
-  } else if not accepts(reasons, () => @pool.join(id, to, at)) {
-    return
-  }
-
+  if not accepts(reasons, () => @pool.move(id, from, to, at)) { return }
+  @model.leave(id, from)
   @model.join(id, to, at)
+}
+
+fn Trial.reasons_not_to_join(
+  self,
+  id: Id<L>,
+  to: L,
+  at: Position<L>,
+  leaving: L?,
+) -> List<Refusal> {
+  record = @model.records.get(id) else return [:removed]
+  held = @model.collections_of(id).filter(other => other != leaving)
+  var reasons = @model.objections(record, held, to, id)
+  if @model.is_bad_position(id, to, at) { reasons.push(:bad_neighbor) }
+  reasons
 }
 
 fn Trial.leave(edit self) {
@@ -407,40 +393,64 @@ fn Trial.close_cursor(edit self, number: Int) {
   if @cursors.swap_remove(number) is some(cursor) { @pool.close_cursor(cursor) }
 }
 
-fn Trial.reopen_cursor(edit self) {
-  number = @rng.below(@cursor_count)
-  @close_cursor(number)
-  row = all_rows<L>()[@rng.below(all_rows<L>().size)]
-  id = @any_id()
-  if is_tree(row.0) and @rng.below(3) == 0 {
-    key = row.0.key(@any_record())
-    @cursors[number] = @pool.open_cursor_at_key(row.0, key)
-    @model.open_at_key(number, row.0, key)
-  } else if @model.members(row).has(id) {
-    @cursors[number] = @pool.open_cursor_at(id, row.0) else panic("it's a member")
-    @model.open(number, row, id)
+// The three places where a cursor can be opened or restarted.
+type Start<L: Layout> = unstarted(Row<L>) | on(Id<L>, L) | at_key(L, L.Key)
+
+// With `:on`, the record needn't be in the collection.
+fn Trial.any_start(edit self) -> Start<L> {
+  (collection, group) = @any_row()
+  if is_tree(collection) and @rng.below(3) == 0 {
+    :at_key(collection, collection.key(@any_record()))
+  } else if @rng.below(3) == 0 {
+    :unstarted((collection, group))
   } else {
-    @cursors[number] = @pool.open_cursor(row.0, row.1)
-    @model.open(number, row, none)
+    :on(@any_id(), collection)
   }
 }
 
-// To the model, restarting a cursor is the same as opening it.
+// To the model, opening a cursor and restarting it are the same. Returns whether there's such a
+// place.
+fn Trial.start_in_model(edit self, number: Int, start: Start<L>) -> Bool {
+  match start {
+    :unstarted(row) => @model.open(number, row, none)
+    :at_key(tree, key) => @model.open_at_key(number, tree, key)
+    :on(id, collection) => {
+      rows = all_rows<L>().filter(row => row.0 == collection and @model.members(row).has(id))
+      [home] = rows else return false
+      @model.open(number, home, id)
+    }
+  }
+
+  true
+}
+
+// This tries places until a cursor opens.
+fn Trial.reopen_cursor(edit self) {
+  number = @rng.below(@cursor_count)
+  @close_cursor(number)
+  while not @cursors.has(number) {
+    start = @any_start()
+    opened: Cursor<L>? = match start {
+      :unstarted((collection, group)) => @pool.open_cursor(collection, group)
+      :on(id, collection) => @pool.open_cursor_at(id, collection)
+      :at_key(tree, key) => @pool.open_cursor_at_key(tree, key)
+    }
+
+    expect (opened is not none) == @start_in_model(number, start)
+    if take opened is some(cursor) { @cursors[number] = cursor }
+  }
+}
+
 fn Trial.restart_cursor(edit self) {
   number = @rng.below(@cursor_count)
-  row = all_rows<L>()[@rng.below(all_rows<L>().size)]
-  (id, record) = (@any_id(), @any_record())
-  cursor = @cursors.get(number) else return
-  if is_tree(row.0) and @rng.below(3) == 0 {
-    @pool.restart_cursor_at_key(cursor, row.0, row.0.key(record))
-    @model.open_at_key(number, row.0, row.0.key(record))
-  } else if @rng.below(3) == 0 {
-    @pool.restart_cursor(cursor, row.0, row.1)
-    @model.open(number, row, none)
-  } else {
-    home = all_rows<L>().first_where(other => other.0 == row.0 and @model.members(other).has(id))
-    expect @pool.restart_cursor_at(cursor, id, row.0) == (home is not none)
-    if home is some(found) { @model.open(number, found, id) }
+  start = @any_start()
+  if not @cursors.has(number) { return }
+  has_place = @start_in_model(number, start)
+  cursor = @cursors[number]
+  match start {
+    :unstarted((collection, group)) => @pool.restart_cursor(cursor, collection, group)
+    :on(id, collection) => expect @pool.restart_cursor_at(cursor, id, collection) == has_place
+    :at_key(tree, key) => @pool.restart_cursor_at_key(cursor, tree, key)
   }
 }
 
@@ -454,7 +464,7 @@ fn Trial.step_cursor(edit self) {
 
 // A visit sometimes removes its own record, or another.
 fn Trial.walk(edit self) {
-  row = all_rows<L>()[@rng.below(all_rows<L>().size)]
+  row = @any_row()
   other = @any_id()
   edit model = @model
   edit rng = @rng
@@ -471,7 +481,7 @@ fn Trial.walk(edit self) {
 
 // Each visit makes a random call, and half of them also change their own record.
 fn Trial.walk_making_calls(edit self) {
-  row = all_rows<L>()[@rng.below(all_rows<L>().size)]
+  row = @any_row()
   @model.open(walker, row, none)
 
   // The trial's calls go to its own pool, so each visit lends that back to it.
