@@ -5,6 +5,7 @@ pub module
 
 part cursors
 part linking
+part marks
 part ranges
 part reading
 part updating
@@ -32,14 +33,11 @@ pub trait Layout = layout.Layout
 pub trait Packed = packed.Packed
 pub type Kind = layout.Kind
 
-// `marks` has the place of each open cursor. It's empty when there are none. `rosters` has a roster
-// of its indexes for each chain, and then one of the gaps that closed cursors have left. Those are
-// made when the first cursor is opened.
 pub type Pool<L: Layout> {
   slots: Slots,
   chains: List<Chain>,
-  marks: List<Mark<L>?> = [],
-  rosters: Rosters = Rosters.new(),
+  // A mark for each open cursor, at that cursor's index. There's a roster for each chain.
+  marks: Rosters<Mark<L>>,
   // The chain that each slot went into when it last joined each collection, and the key it had.
   homes: ProofOnly<Table<(Slot, Int), Int>> = proof_only(Table.filled(0)),
   keys: ProofOnly<Table<(Slot, Int), L.Key?>> = proof_only(Table.filled(none)),
@@ -49,7 +47,7 @@ pub type Pool<L: Layout> {
     if (old self).is_valid() { @is_valid() and @revives_no_id(old self) }
   }
 
-// `==` can't compare proof-only fields, and `rosters` only helps to find things in `marks`.
+// `==` can't compare proof-only fields.
 Pool<L> is Equal {
   fn equals(self, other: Pool<L>) -> Bool {
     @slots == other.slots and @chains == other.chains and @marks == other.marks
@@ -113,6 +111,7 @@ pub fn Pool.new(capacity: u32) -> Pool<L> {
   pool = Pool<L> {
     slots: Slots.new(capacity, L.count, plan<L>.link_count, L.Record.size),
     chains: List.filled(plan<L>.chain_count, Chain.empty()),
+    marks: Rosters.new(plan<L>.chain_count),
   }
 
   proof threads.empty_chains_are_right(pool.threads())

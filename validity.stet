@@ -175,9 +175,7 @@ internal spec fn Pool.leaves_alone(self, id: Id<L>, was: Pool<L>) -> Bool {
 
 // Every other cursor is where it was, and no record or collection has changed.
 internal spec fn Pool.moves_only(self, cursor: Cursor<L>, was: Pool<L>) -> Bool {
-  identical(self, Pool { ..was, marks: @marks, rosters: @rosters })
-    and @marks.size == was.marks.size
-    and every index, mark in @marks { index == cursor.index or identical(mark, was.marks[index]) }
+  identical(self, Pool { ..was, marks: @marks }) and @marks.differs_only_at(cursor.index, was.marks)
 }
 
 spec fn Pool.has_position(
