@@ -86,13 +86,9 @@ pub fn Pool.move_range(edit self, range: Range<L>, to: L) -> ignorable Size fail
     was.has_size(range, result) and @has_moved(range, to, was)
   }
 
-  if to.kind() != :unique_tree { return @move_range_without_allocating(range, to) }
-  if to == range.tree { return @rejoin(range) }
-  first = @first_in(range)
-  count = @check_each_joins(range, first, to)
-  @check_keys_differ(range, first, count, to)
-  @move_each(range, first, to)
-  count
+  @check_and_move(range, to, (pool, first, count) => {
+    if to.kind() == :unique_tree { pool.check_keys_differ(range, first, count, to) }
+  })
 }
 
 // Does what `move_range` does, but panics if `to` is a unique tree. Only that takes memory, so
@@ -107,9 +103,21 @@ pub fn Pool.move_range_without_allocating(edit self, range: Range<L>, to: L) -> 
   }
 
   if to.kind() == :unique_tree { panic("only move_range can move a range into a unique tree") }
+  @check_and_move(range, to, (_, _, _) => {})
+}
+
+// The steps of both calls. `check_keys` is given the range's first slot and its size. It's a
+// parameter since it may allocate, and the check for that counts each call that's written here.
+inline fn Pool.check_and_move(
+  edit self,
+  range: Range<L>,
+  to: L,
+  check_keys: fn(Pool<L>, Slot, Size) fails Refusal,
+) -> Size fails Refusal {
   if to == range.tree { return @rejoin(range) }
   first = @first_in(range)
   count = @check_each_joins(range, first, to)
+  check_keys(self, first, count)
   @move_each(range, first, to)
   count
 }
