@@ -6,12 +6,12 @@ pub module
 part cursors
 part linking
 part marks
-part ranges
+part ranges, range_updates
 part reading
 part updating
 part validity
-part proofs/batches, proofs/changes
-part proofs/moves, proofs/runs
+part proofs/changes, proofs/moves
+part proofs/range_updates, proofs/runs
 part proofs/updates
 
 import ./chains {

@@ -1,4 +1,5 @@
-// Calls on all the records of a tree whose keys are between two bounds.
+// Reading, removing and moving all the records of a tree whose keys are between two bounds.
+// range_updates.stet has the call that changes them.
 
 part of intrusive
 
@@ -189,56 +190,6 @@ fn Pool.move_each(edit self, range: Range<L>, first: Slot, to: L) {
 
     slot = next
   }
-}
-
-// Lets `change` edit a copy of each of a range's records, in order, and then stores them as `set`
-// would one by one, except that unique keys only have to differ at the end. Returns how many there
-// were. If `change` fails or any record is refused, nothing is stored.
-pub inline fn Pool.update_range<L: Layout, E>(
-  edit self,
-  range: Range<L>,
-  change: fn(edit L.Record) fails E,
-) -> ignorable Size fails Refusal | E {
-  spec was = old self
-  claim if fails { identical(self, was) }
-  claim if was.is_valid() and succeeds {
-    was.has_size(range, result)
-      and (every id: Id<L> { was.is_in_range(id, range) or @leaves_alone(id, was) })
-      and every id: Id<L>, c: L { @is_member(id, c) == was.is_member(id, c) }
-  }
-
-  targets = @slots_in(range)
-  records = targets.map(slot => {
-    var record = @record(slot)
-    change(edit record)
-    record
-  })
-
-  @set_all(targets, records)
-  proof if was.is_valid() {
-    Batch { was, targets, records }.gives_each_its_own(self, range)
-  }
-
-  targets.size
-}
-
-fn Pool.slots_in(self, range: Range<L>) -> List<Slot> {
-  claim if @is_valid() {
-    @has_size(range, result.size) and @lists_those_behind(range, nil, result)
-  }
-
-  first = @first_in(range)
-  var found = List<Slot>(), slot = first
-  while slot != nil {
-    invariant if @is_valid() {
-      @has_passed(range, first, found.size, slot) and @lists_those_behind(range, slot, found)
-    }
-
-    found.push(slot)
-    slot = @neighbor_in(range, slot, forward)
-  }
-
-  found
 }
 
 fn Pool.first_in(self, range: Range<L>) -> Slot {

@@ -4,9 +4,9 @@
 
 part of intrusive
 
-spec data Batch<L: Layout> { was: Pool<L>, targets: List<Slot>, records: List<L.Record> }
+spec data RangeUpdate<L: Layout> { was: Pool<L>, targets: List<Slot>, records: List<L.Record> }
 
-spec fn Batch.is_sound(self) -> Bool {
+spec fn RangeUpdate.is_sound(self) -> Bool {
   @was.is_valid()
     and @records.size == @targets.size
     and (every slot in @targets { @was.slots.holds(slot) })
@@ -14,7 +14,7 @@ spec fn Batch.is_sound(self) -> Bool {
 }
 
 // Where a slot is among the targets, or their number if it isn't one.
-spec fn Batch.index_of(self, slot: Slot) -> Int {
+spec fn RangeUpdate.index_of(self, slot: Slot) -> Int {
   opaque
 
   claim 0 <= result <= @targets.size and (result == @targets.size or @targets[result] == slot)
@@ -23,16 +23,16 @@ spec fn Batch.index_of(self, slot: Slot) -> Int {
   @targets.find(slot) else @targets.size
 }
 
-spec fn Batch.outcome(self, slot: Slot) -> L.Record? {
+spec fn RangeUpdate.outcome(self, slot: Slot) -> L.Record? {
   @records.get(@index_of(slot)) else @was.slots.record_at<L.Record>(slot)
 }
 
-spec fn Batch.new_key(self, slot: Slot, tree: L) -> L.Key? {
+spec fn RangeUpdate.new_key(self, slot: Slot, tree: L) -> L.Key? {
   if @outcome(slot) is some(record) { key_of(tree, record) } else { none }
 }
 
 // Whether a collection could keep all its members, once each has its final values.
-spec fn Batch.fits(self, collection: L) -> Bool {
+spec fn RangeUpdate.fits(self, collection: L) -> Bool {
   match kind_of(collection) {
     :list | :tree => true
     :lists(_) => every slot: Slot {
@@ -51,25 +51,25 @@ spec fn has_a_group<L: Layout>(collection: L, record: L.Record?) -> Bool {
   record is some(values) and group_of(collection, values) is some(group) and 0 <= group < count
 }
 
-spec fn Batch.has_groups(self, collection: L, count: Int) -> Bool {
+spec fn RangeUpdate.has_groups(self, collection: L, count: Int) -> Bool {
   every i, slot in @targets {
     if i < count and @was.has_linked(slot, collection) { has_a_group(collection, @records.get(i)) }
   }
 }
 
-proof fn Batch.only_targets_need_groups(self, collection: L) {
+proof fn RangeUpdate.only_targets_need_groups(self, collection: L) {
   require @is_sound(), kind_of(collection) is :lists(_)
   claim @fits(collection) == @has_groups(collection, @targets.size)
 }
 
 // Whether a slot is one of the first `count` targets, and changes its key in a tree that it's in.
-spec fn Batch.trades(self, slot: Slot, tree: L, count: Int) -> Bool {
+spec fn RangeUpdate.trades(self, slot: Slot, tree: L, count: Int) -> Bool {
   @index_of(slot) < count
     and @was.has_linked(slot, tree)
     and @new_key(slot, tree) != @was.stored_key(slot, tree)
 }
 
-spec fn Batch.has_traded(
+spec fn RangeUpdate.has_traded(
   self,
   tree: L,
   count: Int,
@@ -92,7 +92,7 @@ spec fn Batch.has_traded(
     }
 }
 
-proof fn Batch.a_target_has_its_keys(self, tree: L, i: Size, current: L.Record) {
+proof fn RangeUpdate.a_target_has_its_keys(self, tree: L, i: Size, current: L.Record) {
   spec slot = @targets[i]
 
   require @is_sound(), kind_of(tree) == :unique_tree, i < @targets.size
@@ -104,7 +104,7 @@ proof fn Batch.a_target_has_its_keys(self, tree: L, i: Size, current: L.Record) 
   claim moves_in(tree, current, @records[i]) == (tree.key(current) != tree.key(@records[i]))
 }
 
-proof fn Batch.traded_keys_decide(self, tree: L, given_up: Set<L.Key>, taken: Set<L.Key>) {
+proof fn RangeUpdate.traded_keys_decide(self, tree: L, given_up: Set<L.Key>, taken: Set<L.Key>) {
   spec count = @targets.size
 
   require @is_sound(), kind_of(tree) == :unique_tree, @has_traded(tree, count, given_up, taken)
@@ -139,7 +139,7 @@ proof fn Batch.traded_keys_decide(self, tree: L, given_up: Set<L.Key>, taken: Se
 }
 
 // The first `count` targets have their new values, and the other records have their old ones.
-spec fn Batch.has_stored(self, now: Pool<L>, count: Int) -> Bool {
+spec fn RangeUpdate.has_stored(self, now: Pool<L>, count: Int) -> Bool {
   now.is_valid() and identical(now.slots.generations, @was.slots.generations) and every slot: Slot {
     identical(
       now.slots.record_at<L.Record>(slot),
@@ -157,14 +157,14 @@ spec fn Pool.has_rewritten(self, was: Pool<L>, slot: Slot, record: L.Record) -> 
     }
 }
 
-proof fn Batch.storing_advances(self, before: Pool<L>, now: Pool<L>, i: Size) {
+proof fn RangeUpdate.storing_advances(self, before: Pool<L>, now: Pool<L>, i: Size) {
   require @is_sound(), i < @targets.size, @has_stored(before, i)
   require now.has_rewritten(before, @targets[i], @records[i])
   claim @has_stored(now, i + 1)
 }
 
 // This is in terms of ids, for a caller who knows what its closure made of each target.
-proof fn Batch.gives_each_its_own(self, now: Pool<L>, range: Range<L>) {
+proof fn RangeUpdate.gives_each_its_own(self, now: Pool<L>, range: Range<L>) {
   require @is_sound(), @was.lists_those_behind(range, nil, @targets)
   require @has_stored(now, @targets.size)
   claim every id: Id<L> {
@@ -286,7 +286,7 @@ spec fn Pool.can_link_again(self, displaced: [(Slot, L)]) -> Bool {
     }
 }
 
-proof fn Batch.can_all_go_back(self, now: Pool<L>, displaced: [(Slot, L)]) {
+proof fn RangeUpdate.can_all_go_back(self, now: Pool<L>, displaced: [(Slot, L)]) {
   require @is_sound(), @has_stored(now, @targets.size), now.owes(@was, displaced, 0)
   require every collection: L { @fits(collection) }
   claim now.can_link_again(displaced)
