@@ -97,11 +97,6 @@ pub spec fn keeps_order(before: [Chain], after: [Chain], slot: Slot) -> Bool {
   }
 }
 
-pub proof fn two_steps_keep_order(first: [Chain], second: [Chain], third: [Chain], slot: Slot) {
-  require keeps_order(first, second, slot), keeps_order(second, third, slot)
-  claim keeps_order(first, third, slot)
-}
-
 pub spec fn keeps_records(before: Slots, after: Slots) -> Bool {
   after.is_valid()
     and after.shape == before.shape

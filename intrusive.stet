@@ -8,15 +8,15 @@ part linking
 part marks
 part ranges, range_updates
 part reading
+part terms
 part updating
 part validity
-part proofs/changes, proofs/moves
+part proofs/changes, proofs/members, proofs/moves
 part proofs/range_updates, proofs/runs
 part proofs/updates
 
 import ./chains {
   Chain, Gap, Side, backward, beside, can_insert, forward, keeps_order, keeps_records, opposite,
-  two_steps_keep_order,
 }
 import ./layout { are_exclusive, group_of, is_plan_for, key_of, kind_of, number_of, plan, plan_of }
 import ./lists

@@ -115,7 +115,8 @@ pub proof fn a_tree_is_sorted<L: Layout>(pool: Pool<L>, tree: L, id: Id<L>, late
     and pool.get(later) is some(other)
     and tree.key(one) <= tree.key(other)
 
-  pool.ranks_follow_keys(tree, id, later)
+  next_goes_up_one_rank(pool, id, tree, later)
+  pool.keys_follow_ranks(tree)
 }
 
 pub proof fn a_unique_tree_has_no_key_twice<L: Layout>(
@@ -133,8 +134,7 @@ pub proof fn a_unique_tree_has_no_key_twice<L: Layout>(
     and pool.get(twin) is some(other)
     and tree.key(one) != tree.key(other)
 
-  pool.ranks_follow_keys(tree, id, twin)
-  pool.ranks_follow_keys(tree, twin, id)
+  pool.keys_follow_ranks(tree)
 }
 
 // An update that would duplicate a unique key changes nothing, and one that's accepted is stored.
@@ -153,8 +153,7 @@ pub fn update_to<L: Layout>(edit pool: Pool<L>, id: Id<L>, record: L.Record) fai
         and kind_of(tree) == :unique_tree
         and pool.is_member(id, tree)
         and pool.is_member(holder, tree) {
-      pool.ranks_follow_keys(tree, id, holder)
-      pool.ranks_follow_keys(tree, holder, id)
+      pool.keys_follow_ranks(tree)
     }
   }
 

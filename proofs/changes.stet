@@ -117,6 +117,11 @@ proof fn Pool.unlinking_leaves(self, was: Pool<L>, slot: Slot, collection: L, fi
   }
 }
 
+proof fn two_steps_keep_order(first: [Chain], second: [Chain], third: [Chain], slot: Slot) {
+  require keeps_order(first, second, slot), keeps_order(second, third, slot)
+  claim keeps_order(first, third, slot)
+}
+
 proof fn Pool.a_joiner_can_link(self, id: Id<L>, record: L.Record, to: L, at: Position<L>) {
   require @is_valid(), identical(@record_of(id), some(record)), @can_join(id, to, at, none)
   claim @can_link(id.slot, record, to, at)

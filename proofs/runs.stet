@@ -66,23 +66,6 @@ spec fn Pool.is_at_lower_bound(self, range: Range<L>, slot: Slot) -> Bool {
   }
 }
 
-proof fn Pool.keys_follow_ranks(self, tree: L) {
-  spec order = @order_of(tree, none)
-
-  require @is_valid(), kind_of(tree) is :tree | :unique_tree
-
-  claim every one: Slot, other: Slot {
-    if 0 <= order.rank(one) < order.rank(other) {
-      @stored_key(one, tree) is some(low)
-        and @stored_key(other, tree) is some(high)
-        and (low < high or (kind_of(tree) == :tree and low == high))
-    }
-  }
-
-  @tree_has_its_members(tree)
-  unfold @keys_in(tree).rise()
-}
-
 proof fn Pool.a_range_starts_at_its_bound(self, range: Range<L>, slot: Slot) {
   require @is_valid(), kind_of(range.tree) is :tree | :unique_tree, @is_at_lower_bound(range, slot)
   claim @is_nil_or_in_tree(slot, range.tree) and @starts_at(range, @if_covered(range, slot))
