@@ -1,13 +1,9 @@
 #!/bin/sh
 # Passes over 2^31 records through one slot, and checks that the first one's id finds none of them.
 # Run it from the package's folder. It takes about a minute.
-set -eu
+. test/support/scratch.sh
 
-folder=tmp/old_ids
-mkdir -p $folder
-trap 'rm -r $folder' EXIT
-
-cat > $folder/main.stet <<'END'
+build_and_run <<'END'
 import intrusive { Kind, Layout, Pool }
 
 type Numbers = queue
@@ -29,6 +25,3 @@ fn main() {
   }
 }
 END
-
-stet build $folder/main.stet -o $folder/main
-$folder/main

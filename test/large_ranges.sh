@@ -2,36 +2,14 @@
 # Checks that a range call's time goes by its range and not by the pool. One that went through all
 # of a million records would be thousands of times slower than ten single calls, so a limit of 10
 # times leaves room for a busy machine. It then makes each call on the whole million.
-set -eu
+. test/support/scratch.sh
 
-folder=tmp/large_ranges
-mkdir -p $folder
-trap 'rm -r $folder' EXIT
-
-cat > $folder/main.stet <<'END'
-import intrusive { Id, Kind, Layout, Pool, Range, Refusal }
+build_and_run <<'END'
+import intrusive { Id, Pool, Range, Refusal }
+import /test/support/jobs { Job, Jobs }
+import /test/support/timing { Times, is_within, time_of }
 
 const size = 1_000_000
-
-data Job { number: Int, owner: u8, deadline: Int }
-type Jobs = ready | sleeping | owned | numbered | booked
-
-Jobs is Layout {
-  Record = Job
-  exclusive = [[:ready, :sleeping, :booked]]
-
-  fn kind(self) -> Kind {
-    match self {
-      :ready => :list
-      :sleeping => :tree
-      :owned => :lists(2)
-      :numbered | :booked => :unique_tree
-    }
-  }
-
-  fn key(self, job: Job) -> Int { if self == :numbered { job.number } else { job.deadline } }
-  fn group(self, job: Job) -> Int { job.owner }
-}
 
 type Call = count | wake | book | postpone | remove
 
@@ -39,8 +17,8 @@ type Call = count | wake | book | postpone | remove
 fn full_pool() -> (Pool<Jobs>, List<Id<Jobs>>) {
   var pool = Pool<Jobs>.new(size)
   for i in 0..size {
-    job = Job { number: i * 2, owner: u8(i % 2), deadline: i * 618_033 % size * 2 }
-    _ = pool.add(job, [:sleeping, :owned, :numbered])
+    job = Job { number: i * 2, owner: i % 2, deadline: i * 618_033 % size * 2 }
+    _ = pool.add(job, [:sleeping, :owned, :by_number])
   }
 
   ids = pool.members(:sleeping).map(((id, _)) => id)
@@ -74,38 +52,32 @@ fn on_one(edit pool: Pool<Jobs>, call: Call, id: Id<Jobs>, rank: Int) fails Refu
   }
 }
 
-// The best of many short rounds, since other programs may interrupt some. Each call gets ten ranks
-// of its own, from the one that it's given.
-fn best_time(offset: Int, call: fn(Int) fails Refusal) -> Duration {
-  var best = 1h
-  for round in 0..20 {
-    start = Clock.monotonic()
+// Each of a round's 200 calls gets ten ranks of its own, from the one that it's given.
+fn time_round(round: Int, offset: Int, call: fn(Int) fails Refusal) -> Duration {
+  time_of(() => {
     for i in 0..200 { call(i * 5000 + round * 200 + offset) }
-    best = min(best, Clock.monotonic() - start)
-  }
-
-  best
+  })
 }
 
 fn is_quick_for_ten(take pool: Pool<Jobs>, ids: [Id<Jobs>], call: Call) -> Bool {
-  singly = best_time(0, first => {
-    for rank in first..first + 10 { on_one(edit pool, call, ids[rank], rank) }
-  })
+  is_within(10, "{call} ranges of ten, and single jobs", rounds: 20, round => {
+    usual = time_round(round, 0, first => {
+      for rank in first..first + 10 { on_one(edit pool, call, ids[rank], rank) }
+    })
 
-  together = best_time(100, first => {
-    (low, high) = (first * 2, first * 2 + 20)
-    range = Range<Jobs> { tree: :sleeping, lower: :included(low), upper: :excluded(high) }
-    if on_range(edit pool, call, range) != 10 { panic("the range has ten jobs") }
-  })
+    taken = time_round(round, 100, first => {
+      (low, high) = (first * 2, first * 2 + 20)
+      range = Range<Jobs> { tree: :sleeping, lower: :included(low), upper: :excluded(high) }
+      if on_range(edit pool, call, range) != 10 { panic("the range has ten jobs") }
+    })
 
-  Console.print("{call} 200 ranges of ten: {together}, against {singly} for single calls")
-  together <= singly * 10
+    Times { taken, usual }
+  })
 }
 
 fn is_quick_for_all(take pool: Pool<Jobs>, call: Call) -> Bool {
-  start = Clock.monotonic()
-  count = on_range(edit pool, call, Range { tree: :sleeping })
-  taken = Clock.monotonic() - start
+  var count = 0
+  taken = time_of(() => count = on_range(edit pool, call, Range { tree: :sleeping }))
   Console.print("{call} {count}: {taken}")
   count == size and taken <= 30s
 }
@@ -119,6 +91,3 @@ fn main() -> u8 {
   u8(results.has(false))
 }
 END
-
-stet build $folder/main.stet -o $folder/main
-$folder/main

@@ -1,46 +1,40 @@
 #!/bin/sh
 # Checks that a search takes no longer for the fields that its key doesn't read. Loading them all
 # makes it 20 times slower or worse, so a limit of 5 times leaves room for a busy machine.
-set -eu
+. test/support/scratch.sh
 
-folder=tmp/large_records
-mkdir -p $folder
-trap 'rm -r $folder' EXIT
-
-cat > $folder/main.stet <<END
+build_and_run <<END
 import intrusive { Kind, Layout, Packed, Pool }
+import /test/support/timing { Times, is_within, time_of }
 
 const size = 250
 
-data Job<P> { number: Int, payload: P }
-type Jobs<P> = by_number
+data Item<P> { number: Int, payload: P }
+type Items<P> = by_number
 
-Jobs<P: Packed> is Layout {
-  Record = Job<P>
+Items<P: Packed> is Layout {
+  Record = Item<P>
   fn kind(self) -> Kind { :unique_tree }
-  fn key(self, job: Job<P>) -> Int { job.number }
+  fn key(self, job: Item<P>) -> Int { job.number }
 }
 
-// The best of many short rounds, since other programs may interrupt some.
-fn search_time<P: Packed>(payload: P) -> Duration {
-  var pool = Pool<Jobs<P>>.new(size), best = 1h
-  for number in 0..size { _ = pool.add(Job { number, payload }, [:by_number]) }
-  for _ in 0..20 {
-    start = Clock.monotonic()
-    for i in 0..4000 {
-      if pool.find(:by_number, i % size) is none { panic("each number is in the tree") }
-    }
+fn full_pool<P: Packed>(payload: P) -> Pool<Items<P>> {
+  var pool = Pool<Items<P>>.new(size)
+  for number in 0..size { _ = pool.add(Item { number, payload }, [:by_number]) }
+  pool
+}
 
-    best = min(best, Clock.monotonic() - start)
+fn search<P: Packed>(pool: Pool<Items<P>>) {
+  for i in 0..4000 {
+    if pool.find(:by_number, i % size) is none { panic("each number is in the tree") }
   }
-
-  best
 }
 
 fn is_quick<P: Packed>(name: Str, payload: P) -> Bool {
-  (small, large) = (search_time(()), search_time(payload))
-  Console.print("{name}: {large}, against {small} for a small record")
-  large <= small * 5
+  (small, large) = (full_pool(()), full_pool(payload))
+  is_within(5, "{name}, and a small record", rounds: 20, _ => {
+    Times { taken: time_of(() => search(large)), usual: time_of(() => search(small)) }
+  })
 }
 
 data Many { $(seq -f 'f%g: Int = 0' -s ', ' 120) }
@@ -61,6 +55,3 @@ fn main() -> u8 {
   u8(results.has(false))
 }
 END
-
-stet build $folder/main.stet -o $folder/main
-$folder/main

@@ -1,16 +1,12 @@
 #!/bin/sh
 # Tries variants with more cases than a byte can number, in a record and as a layout. They're too
 # long to write out, so this makes the program.
-set -eu
-
-folder=tmp/many_cases
-mkdir -p $folder
-trap 'rm -r $folder' EXIT
+. test/support/scratch.sh
 
 # Prints "c0 | c1 | …", with this many cases.
 cases() { seq -f 'c%g' -s ' | ' 0 $(($1 - 1)); }
 
-cat > $folder/main.stet <<END
+build_and_run --dev <<END
 import intrusive { Kind, Layout, Pool }
 
 type Narrow = $(cases 256)
@@ -59,5 +55,3 @@ fn main() {
   check(Queues.all.all(queue => pool.first(queue) is none), "the emptied queues")
 }
 END
-
-stet run $folder/main.stet

@@ -1,60 +1,28 @@
 #!/bin/sh
 # Checks that a call isn't slowed by the cursors of a list or tree that it doesn't change, and that
 # opening, restarting or closing a cursor isn't slowed by any.
-set -eu
+. test/support/scratch.sh
 
-folder=tmp/other_cursors
-mkdir -p $folder
-trap 'rm -r $folder' EXIT
-
-cat > $folder/main.stet <<'END'
-import intrusive { Id, Kind, Layout, Pool, Range, Refusal }
+build_and_run <<'END'
+import intrusive { Id, Pool, Range, Refusal }
 import random
-
-const owner_count = 10_000
-
-data Job { number: Int, owner: Int = 0, deadline: Int = 0 }
-type Jobs = ready | blocked | sleeping | owned | numbered
-
-Jobs is Layout {
-  Record = Job
-  exclusive = [[:ready, :blocked, :sleeping]]
-
-  fn kind(self) -> Kind {
-    match self {
-      :ready | :blocked => :list
-      :sleeping => :tree
-      :owned => :lists(owner_count)
-      :numbered => :unique_tree
-    }
-  }
-
-  fn key(self, job: Job) -> Int { if self == :numbered { job.number } else { job.deadline } }
-  fn group(self, job: Job) -> Int { job.owner }
-}
+import /test/support/jobs { Job, Jobs, owner_count }
+import /test/support/timing { Times, is_within, time_of }
 
 type Work = fn(edit Pool<Jobs>) fails Refusal
 
-fn time_of(pool: Pool<Jobs>, work: Work) -> Duration {
+fn time_on_copy(pool: Pool<Jobs>, work: Work) -> Duration {
   var scratch = copy pool
 
   // A copy has no room to spare, so its next cursor has to move all the others.
   scratch.close_cursor(scratch.open_cursor(:ready))
-  start = Clock.monotonic()
-  work(edit scratch)
-  Clock.monotonic() - start
+  time_of(() => work(edit scratch))
 }
 
-// Compares the best of several rounds, since other programs may interrupt some.
-fn is_within(factor: Int, name: Str, bare: Pool<Jobs>, watched: Pool<Jobs>, work: Work) -> Bool {
-  var usual = 1h, taken = 1h
-  for _ in 0..7 {
-    usual = min(usual, time_of(bare, work))
-    taken = min(taken, time_of(watched, work))
-  }
-
-  Console.print("{name}: {taken}, against {usual} with no cursors")
-  taken <= usual * factor
+fn is_unslowed(factor: Int, name: Str, bare: Pool<Jobs>, watched: Pool<Jobs>, work: Work) -> Bool {
+  is_within(factor, "{name}, with cursors and without", rounds: 7, _ => {
+    Times { taken: time_on_copy(watched, work), usual: time_on_copy(bare, work) }
+  })
 }
 
 fn is_quick_with_a_cursor_for_each_owner() -> Bool {
@@ -65,7 +33,7 @@ fn is_quick_with_a_cursor_for_each_owner() -> Bool {
 
   var watched = copy bare
   for owner in 0..owner_count { _ = watched.step_forward(watched.open_cursor(:owned, owner)) }
-  is_within(5, "adding and removing 100,000 jobs", bare, watched, (edit pool) => {
+  is_unslowed(5, "adding and removing 100,000 jobs", bare, watched, (edit pool) => {
     for number in 0..100_000 {
       _ = pool.remove(pool.add(Job { number, owner: number % owner_count }, [:owned]))
     }
@@ -77,7 +45,7 @@ fn is_quick_to_remove_a_million() -> Bool {
   for number in 0..1_000_000 { _ = bare.add(Job { number, deadline: number }, [:sleeping]) }
   var watched = copy bare
   for _ in 0..10_000 { _ = watched.open_cursor(:ready) }
-  is_within(3, "removing a range of a million", bare, watched, (edit pool) => {
+  is_unslowed(3, "removing a range of a million", bare, watched, (edit pool) => {
     if pool.remove_range(Range { tree: :sleeping }) != 1_000_000 { panic("that's all the jobs") }
   })
 }
@@ -86,7 +54,7 @@ type Closing = oldest_first | newest_first | shuffled
 
 fn is_quick_to_open_and_close(closing: Closing) -> Bool {
   var rng = random.new(1)
-  taken = time_of(Pool.new(9), (edit pool) => {
+  taken = time_on_copy(Pool.new(9), (edit pool) => {
     var cursors = List.filled_by(100_000, _ => pool.open_cursor(:ready))
     match closing {
       :oldest_first => {}
@@ -110,7 +78,7 @@ const rows: List<Row> = [
   (:sleeping, none),
   (:owned, 0),
   (:owned, 1),
-  (:numbered, none),
+  (:by_number, none),
 ]
 
 // Each kind of call, with the only rows whose cursors may slow it.
@@ -120,15 +88,15 @@ table Call       | changes: List<Row> {
   move           | [(:sleeping, none), (:blocked, none)]
   change_key     | [(:sleeping, none)]
   change_group   | [(:owned, 0), (:owned, 1)]
-  remove_range   | [(:numbered, none)]
+  remove_range   | [(:by_number, none)]
   move_range     | [(:sleeping, none), (:ready, none)]
-  rejoin_range   | [(:numbered, none)]
+  rejoin_range   | [(:by_number, none)]
   update_range   | [(:sleeping, none)]
   walk           | []
   restart        | []
 }
 
-// The job is in sleeping, owned and numbered, before and after.
+// The job is in sleeping, owned and by_number, before and after.
 fn make(call: Call, edit pool: Pool<Jobs>, id: Id<Jobs>) fails Refusal {
   match call {
     :add_and_remove => _ = pool.remove(pool.add(Job { number: 2, owner: 1 }, [:blocked, :owned]))
@@ -143,20 +111,20 @@ fn make(call: Call, edit pool: Pool<Jobs>, id: Id<Jobs>) fails Refusal {
     :change_key => pool.update(id, (edit job) => job.deadline += 1)
     :change_group => pool.update(id, (edit job) => job.owner = 1 - job.owner)
     :remove_range => {
-      _ = pool.add(Job { number: 2 }, [:numbered])
-      pool.remove_range(Range { tree: :numbered, lower: :included(2) })
+      _ = pool.add(Job { number: 2 }, [:by_number])
+      pool.remove_range(Range { tree: :by_number, lower: :included(2) })
     }
     :move_range => {
       pool.move_range(Range { tree: :sleeping }, :ready)
       pool.move(id, :ready, :sleeping)
     }
-    :rejoin_range => pool.move_range(Range { tree: :numbered }, :numbered)
-    :update_range => pool.update_range(Range { tree: :numbered }, (edit job) => job.deadline += 1)
+    :rejoin_range => pool.move_range(Range { tree: :by_number }, :by_number)
+    :update_range => pool.update_range(Range { tree: :by_number }, (edit job) => job.deadline += 1)
     :walk => pool.walk(:sleeping, (edit _, _) => {})
     :restart => {
       cursor = pool.open_cursor(:ready)
       pool.restart_cursor(cursor, :owned, 1)
-      _ = pool.restart_cursor_at(cursor, id, :numbered)
+      _ = pool.restart_cursor_at(cursor, id, :by_number)
       pool.restart_cursor_at_key(cursor, :sleeping, 0)
       pool.close_cursor(cursor)
     }
@@ -167,7 +135,7 @@ fn make(call: Call, edit pool: Pool<Jobs>, id: Id<Jobs>) fails Refusal {
 // 10 times leaves room for a busy machine.
 fn is_quick_beside_cursors(call: Call) -> Bool {
   var bare = Pool<Jobs>.new(9)
-  id = bare.add(Job { number: 1 }, [:sleeping, :owned, :numbered])
+  id = bare.add(Job { number: 1 }, [:sleeping, :owned, :by_number])
   var watched = copy bare
   for (collection, group) in rows {
     if call.changes.has((collection, group)) { continue }
@@ -177,7 +145,7 @@ fn is_quick_beside_cursors(call: Call) -> Bool {
     }
   }
 
-  is_within(10, "{call}", bare, watched, (edit pool) => {
+  is_unslowed(10, "{call}", bare, watched, (edit pool) => {
     for _ in 0..10_000 { make(call, edit pool, id) }
   })
 }
@@ -191,6 +159,3 @@ fn main() -> u8 {
   u8(results.has(false))
 }
 END
-
-stet build $folder/main.stet -o $folder/main
-$folder/main

@@ -1,14 +1,10 @@
 #!/bin/sh
 # Checks that a program isn't built if its pool's record couldn't be stored whole.
-set -eu
-
-folder=tmp/refused_records
-mkdir -p $folder
-trap 'rm -r $folder' EXIT
+. test/support/scratch.sh
 
 # Builds a program whose record, Item, is declared by the argument.
-build() {
-  cat > $folder/main.stet <<END
+build_with() {
+  build --dev > $folder/report 2>&1 <<END
 import intrusive
 $1
 type Items = queue
@@ -18,7 +14,6 @@ Items is intrusive.Layout {
 }
 fn main() { Console.print("{intrusive.Pool<Items>.new(1).slot_size()}") }
 END
-  stet build $folder/main.stet --dev -o $folder/main > $folder/report 2>&1
 }
 
 give_up() {
@@ -27,10 +22,10 @@ give_up() {
   exit 1
 }
 
-accepts() { build "$1" || give_up "This was refused: $1"; }
+accepts() { build_with "$1" || give_up "This was refused: $1"; }
 
 refuses() {
-  if build "$1"; then give_up "This was built: $1"; fi
+  if build_with "$1"; then give_up "This was built: $1"; fi
   grep -q "$2" $folder/report || give_up "This was refused for another reason: $1"
 }
 

@@ -1,14 +1,12 @@
 #!/bin/sh
 # Checks that a closed cursor slows nothing. A call that goes through 20,000 of them is hundreds of
-# times slower, so a limit of 10 times leaves room for a busy machine.
-set -eu
+# times slower, so a limit of 10 times leaves room for a busy machine. other_cursors.sh does the same
+# for cursors that are still open, in other lists and trees.
+. test/support/scratch.sh
 
-folder=tmp/many_cursors
-mkdir -p $folder
-trap 'rm -r $folder' EXIT
-
-cat > $folder/main.stet <<'END'
+build_and_run <<'END'
 import intrusive { Kind, Layout, Pool }
+import /test/support/timing { Times, is_within, time_of }
 
 const many = 20_000
 
@@ -31,22 +29,17 @@ fn pool_after(count: Int, kept: Int) -> Pool<Numbers> {
   pool
 }
 
-// The best of many short rounds, since other programs may interrupt some.
-fn best_time(take pool: Pool<Numbers>, call: fn(edit Pool<Numbers>)) -> Duration {
-  var best = 1h
-  for _ in 0..20 {
-    start = Clock.monotonic()
+fn time_calls(edit pool: Pool<Numbers>, call: fn(edit Pool<Numbers>)) -> Duration {
+  time_of(() => {
     for _ in 0..4000 { call(edit pool) }
-    best = min(best, Clock.monotonic() - start)
-  }
-
-  best
+  })
 }
 
 fn is_quick(name: Str, take pool: Pool<Numbers>, call: fn(edit Pool<Numbers>)) -> Bool {
-  (usual, taken) = (best_time(pool_after(1, 0), call), best_time(pool, call))
-  Console.print("{name}: {taken}, against {usual} if there was only ever one cursor")
-  taken <= usual * 10
+  var plain = pool_after(1, 0)
+  is_within(10, "{name}, and if there was only ever one", rounds: 20, _ => {
+    Times { taken: time_calls(edit pool, call), usual: time_calls(edit plain, call) }
+  })
 }
 
 fn change(edit pool: Pool<Numbers>) {
@@ -71,6 +64,3 @@ fn main() -> u8 {
   u8(results.has(false))
 }
 END
-
-stet build $folder/main.stet -o $folder/main
-$folder/main
