@@ -1,17 +1,8 @@
 #!/bin/sh
 # If a program has a claim on a function that uses a pool, Stet proves this package's claims again
 # for that program's layout. This checks that they still go through for an awkward one. Run it from
-# the package's folder. It can take ten minutes.
-set -eu
-
-package=$PWD
-folder=$(mktemp -d)
-trap 'rm -rf "$folder"' EXIT
-cd "$folder"
-stet new importer tool empty
-cd importer
-rm -f src/main.tests
-stet add "$package" acme/intrusive
+# the package's folder. It can take up to thirteen minutes.
+. test/support/importer.sh
 
 cat > src/main.stet <<'END'
 import acme/intrusive { Id, Kind, Layout, Pool, Range }

@@ -2,48 +2,15 @@
 # Checks that a program which imports the package can use its rules, in a function that's given a
 # pool. Its first two functions are the README's. Run it from the package's folder. It takes a few
 # minutes.
-set -eu
+. test/support/importer.sh
 
-package=$PWD
-folder=$(mktemp -d)
-trap 'rm -rf "$folder"' EXIT
-cd "$folder"
-stet new importer tool empty
-cd importer
-rm -f src/main.tests
-stet add "$package" acme/intrusive
-
-cat > src/main.stet <<END
-import acme/intrusive { Cursor, Id, Kind, Layout, Pool, Range }
-
-data Job { number: Int, owner: Int, deadline: Int }
-type Jobs = ready | blocked | sleeping | owned | numbered
-
-Jobs is Layout {
-  Record = Job
-  exclusive = [[:ready, :blocked, :sleeping]]
-
-  fn kind(self) -> Kind {
-    match self {
-      :ready | :blocked => :list
-      :sleeping => :tree
-      :owned => :lists(2)
-      :numbered => :unique_tree
-    }
-  }
-
-  fn key(self, job: Job) -> Int { if self == :numbered { job.number } else { job.deadline } }
-  fn group(self, job: Job) -> Int { job.owner }
-}
-
-$(sed -n '/^fn block(/,/^}/p; /^fn starts_blocked(/,/^}/p' "$package/README.md")
-
+extend_example 'fn block(' <<'END'
 // Each call that changes a pool has to leave it valid for the user's next one, even if it fails.
 fn change_one(edit pool: Pool<Jobs>, job: Job) {
   claim if (old pool).is_valid() { pool.is_valid() }
 
   id = pool.add(job, [:sleeping])
-  pool.join(id, :numbered)
+  pool.join(id, :by_number)
   pool.move(id, :sleeping, :ready)
   pool.set(id, job)
   pool.update(id, (edit values) => values.owner = 1)
@@ -51,7 +18,7 @@ fn change_one(edit pool: Pool<Jobs>, job: Job) {
   _ = pool.remove(id)
 }
 
-fn change_many(edit pool: Pool<Jobs>, range: Range<Jobs>, to: Jobs) {
+fn change_many(edit pool: Pool<Jobs>, range: intrusive.Range<Jobs>, to: Jobs) {
   claim if (old pool).is_valid() { pool.is_valid() }
 
   pool.update_range(range, (edit job) => job.owner = 1)
@@ -75,7 +42,7 @@ fn use_cursors(edit pool: Pool<Jobs>, id: Id<Jobs>) {
   pool.close_cursor(cursor)
 }
 
-fn drain(edit pool: Pool<Jobs>, cursor: Cursor<Jobs>) {
+fn drain(edit pool: Pool<Jobs>, cursor: intrusive.Cursor<Jobs>) {
   spec was = old pool
   claim if was.is_valid() { pool.is_valid() }
 
@@ -97,7 +64,7 @@ fn main() {
   var pool = Pool<Jobs>.new(9)
   job = Job { number: 1, owner: 0, deadline: 10 }
   change_one(edit pool, job)
-  change_many(edit pool, Range { tree: :sleeping }, :ready)
+  change_many(edit pool, intrusive.Range { tree: :sleeping }, :ready)
   use_cursors(edit pool, pool.add(job))
   drain(edit pool, pool.open_cursor(:ready))
   drain_by_walking(edit pool)

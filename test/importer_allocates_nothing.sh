@@ -1,52 +1,13 @@
 #!/bin/sh
 # Checks that each call which README.md says never allocates passes the compiler's check for that,
-# in a program that imports the package. The README's examples are taken from the README itself.
-set -eu
+# in a program that imports the package. It begins with the README's `wake`.
+. test/support/importer.sh
 
-package=$PWD
-folder=$(mktemp -d)
-trap 'rm -rf "$folder"' EXIT
-cd "$folder"
-stet new importer tool empty > /dev/null
-cd importer
-rm -f src/main.tests
-stet add "$package" acme/intrusive > /dev/null
-
-# Prints one of the README's functions, with the claim as its first line.
-from_readme() {
-  sed -n "/^fn $1(/,/^}/p" "$package/README.md" | sed -e '/claim never allocates/d' -e '1a\
-  claim never allocates'
-}
-
-cat > src/main.stet <<END
-import acme/intrusive { Cursor, Kind, Layout, Pool, Range }
-
-data Job { number: Int, owner: Int, deadline: Int }
-type Jobs = ready | blocked | sleeping | owned | numbered
-
-Jobs is Layout {
-  Record = Job
-  exclusive = [[:ready, :blocked, :sleeping]]
-
-  fn kind(self) -> Kind {
-    match self {
-      :ready | :blocked => :list
-      :sleeping => :tree
-      :owned => :lists(2)
-      :numbered => :unique_tree
-    }
-  }
-
-  fn key(self, job: Job) -> Int { if self == :numbered { job.number } else { job.deadline } }
-  fn group(self, job: Job) -> Int { job.owner }
-}
-
-$(from_readme wake)
-
+extend_example 'claim never allocates' <<'END'
 fn move_numbers(edit pool: Pool<Jobs>, low: Int, high: Int, to: Jobs) -> Int {
   claim never allocates
 
-  range = Range<Jobs> { tree: :numbered, lower: :included(low), upper: :included(high) }
+  range = Range<Jobs> { tree: :by_number, lower: :included(low), upper: :included(high) }
   pool.move_range_without_allocating(range, to)
 }
 
@@ -54,7 +15,7 @@ fn change_one(edit pool: Pool<Jobs>) {
   claim never allocates
 
   job = Job { number: 9, owner: 0, deadline: 50 }
-  id = pool.add(job, [:sleeping, :numbered])
+  id = pool.add(job, [:sleeping, :by_number])
   pool.join(id, :owned, :front)
   pool.move(id, :sleeping, :blocked)
   pool.set(id, job)
@@ -72,7 +33,7 @@ fn read_and_remove(edit pool: Pool<Jobs>, range: Range<Jobs>) -> Int {
   count + pool.remove_range(range) + pool.clear()
 }
 
-fn use_and_close(edit pool: Pool<Jobs>, take cursor: Cursor<Jobs>) {
+fn use_and_close(edit pool: Pool<Jobs>, take cursor: intrusive.Cursor<Jobs>) {
   claim never allocates
 
   pool.restart_cursor_at_key(cursor, :sleeping, 25)
@@ -81,7 +42,7 @@ fn use_and_close(edit pool: Pool<Jobs>, take cursor: Cursor<Jobs>) {
   pool.close_cursor(cursor)
 }
 
-fn drain(edit pool: Pool<Jobs>, cursor: Cursor<Jobs>, collection: Jobs) -> Int {
+fn drain(edit pool: Pool<Jobs>, cursor: intrusive.Cursor<Jobs>, collection: Jobs) -> Int {
   claim never allocates
 
   pool.restart_cursor(cursor, collection)
@@ -97,24 +58,25 @@ fn drain(edit pool: Pool<Jobs>, cursor: Cursor<Jobs>, collection: Jobs) -> Int {
 fn five_jobs() -> Pool<Jobs> {
   var pool = Pool<Jobs>.new(9)
   for i, deadline in [10, 20, 20, 30, 40] {
-    _ = pool.add(Job { number: i + 1, owner: i % 2, deadline }, [:sleeping, :owned, :numbered])
+    job = Job { number: u32(i + 1), owner: u8(i % 2), deadline }
+    _ = pool.add(job, [:sleeping, :owned, :by_number])
   }
 
   pool
 }
 
-fn numbers(pool: Pool<Jobs>, collection: Jobs) -> List<Int> {
+fn numbers(pool: Pool<Jobs>, collection: Jobs) -> List<u32> {
   pool.members(collection).map(((_, job)) => job.number)
 }
 
 fn try_an_excluded_move() {
   var pool = five_jobs()
   for number in [1, 2] {
-    pool.leave(pool.find(:numbered, number) else panic("it was added"), :sleeping)
+    pool.leave(pool.find(:by_number, number) else panic("it was added"), :sleeping)
   }
 
   _ = move_numbers(edit pool, 1, 3, :ready) catch :excluded_by(rival) {
-    Console.print("in {Jobs.all[rival]}: {numbers(pool, :ready)}, {numbers(pool, :numbered)}")
+    Console.print("in {Jobs.all[rival]}: {numbers(pool, :ready)}, {numbers(pool, :by_number)}")
   }
 }
 
@@ -124,7 +86,7 @@ fn drain_the_next_batch() {
   _ = pool.step_backward(cursor)
   pool.clear()
   for i, deadline in [5, 40, 45] {
-    _ = pool.add(Job { number: i + 6, owner: 0, deadline }, [:sleeping])
+    _ = pool.add(Job { number: u32(i + 6), owner: 0, deadline }, [:sleeping])
   }
 
   Console.print("drained {drain(edit pool, cursor, :sleeping)}, leaving {pool.size()}")
@@ -137,6 +99,7 @@ fn main() {
   try_an_excluded_move()
   drain_the_next_batch()
 
+  put_off(edit pool, start: 30, end: 40, delay: 5)
   change_one(edit pool)
   use_and_close(edit pool, pool.open_cursor(:ready))
   _ = read_and_remove(edit pool, Range { tree: :sleeping })
