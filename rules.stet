@@ -116,7 +116,12 @@ pub proof fn a_tree_is_sorted<L: Layout>(pool: Pool<L>, tree: L, id: Id<L>, late
     and tree.key(one) <= tree.key(other)
 
   next_goes_up_one_rank(pool, id, tree, later)
-  pool.keys_follow_ranks(tree)
+  prove pool.key_in(id, tree) is some(low)
+      and pool.key_in(later, tree) is some(high)
+      and low <= high by {
+    pool.tree_has_its_members(tree)
+    pool.keys_follow_ranks(tree)
+  }
 }
 
 pub proof fn a_unique_tree_has_no_key_twice<L: Layout>(

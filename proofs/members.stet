@@ -17,7 +17,7 @@ internal proof fn Pool.a_member_is_in_its_group(self, id: Id<L>, record: L.Recor
 }
 
 // A tree has one chain, and goes by the keys that its records have now.
-proof fn Pool.tree_has_its_members(self, tree: L) {
+internal proof fn Pool.tree_has_its_members(self, tree: L) {
   require @can_search(tree), kind_of(tree) is :tree | :unique_tree
   claim plan_of<L>().owns(number_of(tree), home_for(tree, none))
   claim every slot: Slot { @order_of(tree, none).has(slot) == @has_linked(slot, tree) }
