@@ -154,6 +154,7 @@ pub fn update_to<L: Layout>(edit pool: Pool<L>, id: Id<L>, record: L.Record) fai
       fails and identical(pool, was)
     }
   } by {
+    // Had it succeeded, the two records would have the same key at different ranks.
     if was.is_valid()
         and kind_of(tree) == :unique_tree
         and pool.is_member(id, tree)
